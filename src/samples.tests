@@ -1,0 +1,19 @@
+// Values that several modules' tests use.
+import ./vertex { Coordinate, Triangle, Uv, Vertex, Xyz }
+
+pub fn coordinate(value: F32) -> Coordinate {
+  Coordinate.from_float(value) else panic("a test's number isn't finite")
+}
+
+pub fn xyz(x: F32, y: F32, z: F32) -> Xyz {
+  Xyz { x: coordinate(x), y: coordinate(y), z: coordinate(z) }
+}
+
+pub fn uv(u: F32, v: F32) -> Uv { Uv { u: coordinate(u), v: coordinate(v) } }
+
+// A different vertex for each number.
+pub fn numbered(number: Int) -> Vertex { Vertex { position: xyz(F32(number), 0.0, 0.0) } }
+
+pub fn triangle(a: Int, b: Int, c: Int) -> Triangle {
+  Triangle { a: numbered(a), b: numbered(b), c: numbered(c) }
+}

@@ -1,0 +1,53 @@
+// What a renderer needs to know about one corner of a face.
+
+// A finite 32-bit float. It's kept as bits, so that vertices can be compared exactly and hashed.
+// There's only one zero, so two coordinates have the same bits exactly when they're the same
+// number.
+pub data Coordinate { bits: u32 } where is_coordinate(bits)
+
+const negative_zero: u32 = 0x8000_0000
+const infinity: u32 = 0x7f80_0000
+
+// Apart from its sign, a finite float's bits are below those of infinity.
+pub fn is_coordinate(bits: u32) -> Bool {
+  bits % negative_zero < infinity and bits != negative_zero
+}
+
+// Returns none for an infinity or a NaN.
+pub fn Coordinate.from_float(value: F32) -> Coordinate? {
+  bits = if value == 0.0 { 0 } else { value.bits() }
+  if is_coordinate(bits) { Coordinate { bits } } else { none }
+}
+
+pub fn Coordinate.value(self) -> F32 { F32.from_bits(@bits) }
+
+pub data Xyz { x: Coordinate, y: Coordinate, z: Coordinate }
+pub data Uv { u: Coordinate, v: Coordinate }
+pub data Vertex { position: Xyz, normal: Xyz? = none, uv: Uv? = none }
+
+// Which attributes a vertex has, besides its position.
+pub data Layout { has_normal: Bool, has_uv: Bool }
+
+Layout is Ordered
+
+pub fn Vertex.layout(self) -> Layout {
+  Layout { has_normal: @normal is not none, has_uv: @uv is not none }
+}
+
+// The order of the corners gives the direction that the triangle faces.
+pub data Triangle { a: Vertex, b: Vertex, c: Vertex }
+
+test "coordinates are equal exactly when their numbers are" (a: F32, b: F32) {
+  if Coordinate.from_float(a) is some(first) and Coordinate.from_float(b) is some(second) {
+    expect (first == second) == (a == b)
+    expect first.value() == a
+  } else {
+    expect not (a.is_finite() and b.is_finite())
+  }
+}
+
+test "there's one zero, and no infinity or NaN" {
+  expect Coordinate.from_float(-0.0) == Coordinate { bits: 0 }
+  expect Coordinate.from_float(F32.min_value()) is not none
+  expect Coordinate.from_float(each(F32.infinity(), -F32.infinity(), F32.nan())) is none
+}
