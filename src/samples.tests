@@ -1,4 +1,5 @@
 // Values that several modules' tests use.
+import ./parts { Part }
 import ./vertex { Coordinate, Triangle, Uv, Vertex, Xyz }
 
 pub fn coordinate(value: F32) -> Coordinate {
@@ -16,4 +17,12 @@ pub fn numbered(number: Int) -> Vertex { Vertex { position: xyz(F32(number), 0.0
 
 pub fn triangle(a: Int, b: Int, c: Int) -> Triangle {
   Triangle { a: numbered(a), b: numbered(b), c: numbered(c) }
+}
+
+pub fn triangles_of(part: Part) -> List<Triangle> {
+  part.indices.map(each => Triangle {
+    a: part.vertices[each.a],
+    b: part.vertices[each.b],
+    c: part.vertices[each.c],
+  })
 }

@@ -37,6 +37,10 @@ pub fn Vertex.layout(self) -> Layout {
 // The order of the corners gives the direction that the triangle faces.
 pub data Triangle { a: Vertex, b: Vertex, c: Vertex }
 
+pub fn Triangle.has_layout(self, layout: Layout) -> Bool {
+  @a.layout() == layout and @b.layout() == layout and @c.layout() == layout
+}
+
 test "coordinates are equal exactly when their numbers are" (a: F32, b: F32) {
   if Coordinate.from_float(a) is some(first) and Coordinate.from_float(b) is some(second) {
     expect (first == second) == (a == b)
