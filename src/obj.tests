@@ -1,0 +1,80 @@
+import ./samples { numbered, triangle, uv, xyz }
+
+// Returns each triangle with its material.
+fn read_all(model: Str) -> List<(Text, Triangle)> {
+  var reader = Reader.new(), found = List<(Text, Triangle)>()
+  for line in model.bytes.split('\n') {
+    reader.read_line(line, (surface, triangles) => {
+      for each in triangles { found.push((surface.material.utf8_lossy(), each)) }
+    })
+  }
+
+  reader.finish()
+  found
+}
+
+// The nth position is `numbered(n)`.
+const four_positions = "v 1 0 0\nv 2 0 0\nv 3 0 0\nv 4 0 0\n"
+
+fn triangles_in(rest: Str) -> List<Triangle> {
+  read_all(four_positions + rest).map(found => found.1)
+}
+
+test "each form of corner" {
+  attributes = "vt 0.5\nvt .25 1e0 7\nvn 0 -0.0 +1\n"
+  up = xyz(0.0, 0.0, 1.0)
+  expect triangles_in(attributes + "f 1/1 2/1 3/1")[0].a
+    == Vertex { ..numbered(1), uv: uv(0.5, 0.0) }
+  expect triangles_in(attributes + "f 1//1 2//1 3//1")[0].b == Vertex { ..numbered(2), normal: up }
+  expect triangles_in(attributes + "f 1/1/1 2/1/1 3/2/1")[0].c
+    == Vertex { ..numbered(3), normal: up, uv: uv(0.25, 1.0) }
+  expect triangles_in("f 1 2/ 3//") == [triangle(1, 2, 3)]
+}
+
+test "negative references count back from the face's own line" {
+  expect triangles_in("f -4 -2 -1\nv 5 0 0 1\nv 6 0 0 .5 .5 .5\nf -4 -2 -1")
+    == [triangle(1, 3, 4), triangle(3, 5, 6)]
+}
+
+test "comments, spacing and statements that don't affect triangles" {
+  expect triangles_in("mtllib a.mtl\no a\ng a b\ns off\n\n# f 4 3 2\nl 1 2\n \tf\t1  2 3 4# quad\r")
+    == [triangle(1, 2, 3), triangle(1, 3, 4)]
+}
+
+test "a backslash continues a list of numbers, but not a comment or a name" {
+  expect triangles_in("f 1 \\\n2\\\n  3 # done") == [triangle(1, 2, 3)]
+  expect triangles_in(each("# from C:\\", "g a\\", "usemtl a\\", "v 9 9 9 # \\") + "\nf 1 2 3")
+    == [triangle(1, 2, 3)]
+}
+
+test "a material lasts until the next, and its name is the rest of the line" {
+  model =
+    four_positions + "f 1 2 3\nusemtl  Old  Oak #2 \nf 1 2 3\ng other\nf 1 2 3\nusemtl\nf 1 2 3"
+  expect read_all(model).map(found => found.0) == ["", "Old  Oak #2", "Old  Oak #2", ""]
+}
+
+fn mistake_in(line: Str) -> Mistake? {
+  _ = triangles_in("vn 0 0 1\n{line}") catch e {
+    expect e.line == 6
+    return e.mistake
+  }
+
+  none
+}
+
+test "each mistake is reported with its line" {
+  expect mistake_in(each("surf 0 1", "solid cube", "V 1 2 3")) == :unknown_statement
+  expect mistake_in("# old\rf 1 2 3") == :bad_line_ending
+  expect mistake_in(each("v 1 2 nan", "v 1 2 1e39", "vn 1,5 2 3", "v 1 2 3 x")) == :bad_number
+  expect mistake_in("v 1 2") == :bad_position
+  expect mistake_in(each("vn 1 2", "vn 1 2 3 4")) == :bad_normal
+  expect mistake_in(each("vt", "vt 1 2 3 4")) == :bad_uv
+  expect mistake_in("usemtl a\u{1b}[2J") == :bad_material
+  expect mistake_in(each("f 1 2 x", "f 1 2 3.0", "f 1 2 //1", "f 1 2 3//1/1")) == :bad_corner
+  expect mistake_in("f 1 2 " + each("0", "5", "-5", "-9223372036854775808")) == :missing_position
+  expect mistake_in("f 1//2 2//1 3//1") == :missing_normal
+  expect mistake_in("f 1/1 2/1 3/1") == :missing_uv
+  expect mistake_in(each("f", "f 1 2")) == :too_few_corners
+  expect mistake_in("f 1//1 2//1 3") == :mixed_corners
+  expect mistake_in("f 1 2 3 \\") == :unfinished
+}
