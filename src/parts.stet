@@ -73,6 +73,8 @@ pub fn Builder.add(edit self, triangle: Triangle) {
 
 // Returns the corner's index, and first adds it as a vertex if the part has none that's the same.
 fn Builder.intern(edit self, corner: Vertex) -> u32 {
+  proved require @part.vertices.size <= IndexWidth.long.max_vertices
+
   next = u32(@part.vertices.size)
   index = @index_of.get_or_insert(corner, next)
   if index == next { @part.vertices.push(corner) }

@@ -1,5 +1,7 @@
 // Values that several modules' tests use.
-import ./parts { Part }
+import ./mesh { Mesh, Surface }
+import ./packer { Packer }
+import ./parts { IndexWidth, Part }
 import ./vertex { Coordinate, Triangle, Uv, Vertex, Xyz }
 
 pub fn coordinate(value: F32) -> Coordinate {
@@ -25,4 +27,14 @@ pub fn triangles_of(part: Part) -> List<Triangle> {
     b: part.vertices[each.b],
     c: part.vertices[each.c],
   })
+}
+
+// Packs triangles, each with the name of its material.
+pub fn packed(triangles: [(Text, Triangle)], width: IndexWidth) -> Mesh {
+  var packer = Packer.new(width)
+  for (name, each) in triangles {
+    packer.add(Surface { material: name.bytes, layout: each.a.layout() }, [each])
+  }
+
+  packer.finish()
 }
