@@ -8,6 +8,10 @@ pub table IndexWidth | bits: Int | max_vertices: Int {
   long               | 32        | 0xffff_ffff
 }
 
+pub fn IndexWidth.with_bits(bits: Int) -> IndexWidth? {
+  IndexWidth.all.first_where(width => width.bits == bits)
+}
+
 pub data Indices { a: u32, b: u32, c: u32 }
 
 pub fn Indices.are_below(self, limit: Int) -> Bool { @a < limit and @b < limit and @c < limit }
