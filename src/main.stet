@@ -2,14 +2,18 @@
 import cli
 import io
 import system
+import ./decoder
 import ./encoder
+import ./mesh { Mesh }
 import ./obj
 import ./packer { Packer }
 import ./parts { IndexWidth }
+import ./reports
 
 // Packs Wavefront OBJ models into aligned vertex and index buffers.
 type Command =
   | pack(model: cli.File, PackOptions)  // pack a text model into a binary file
+  | validate(file: cli.File)            // check a packed file, and count what it holds
 
 data PackOptions {
   out: cli.File,               // the file to write
@@ -58,12 +62,20 @@ fn pack(model: cli.File, out: Path, width: IndexWidth) {
   io.save_or_print(out, add => add(encoder.encode(mesh)))
 }
 
+fn read_mesh(file: cli.File) -> Mesh {
+  bytes = io.reader(file.path()).read_all()
+  decoder.decode(bytes) catch e {
+    fail Failure.bad_input("{file.text()}: byte {e.offset}: {e.fault.message}")
+  }
+}
+
 fn run(command: Command) {
   match command {
     :pack(model, options) => {
       width = IndexWidth.with_bits(options.index_bits) else panic("the option was checked")
       pack(model, options.out.path(), width)
     }
+    :validate(file) => Console.print("valid: {reports.summary(read_mesh(file))}")
   }
 }
 

@@ -53,3 +53,14 @@ test "a pack that's refused leaves the files as they were" with scenarios {
 test "whatever fails, the output is the old file or the new one" with scenarios {
   with_tool(() => check_all_or_nothing("pack crate.obj -o out"))
 }
+
+test "validate counts what a good file holds, and says where a bad one is wrong" with scenarios {
+  with_tool(() => {
+    expect run_command("pack crate.obj -o out") == CommandResult {}
+    expect run_command("validate out")
+      == CommandResult { stdout: "valid: 2 parts, 24 vertices, 12 triangles, 16-bit indices\n" }
+    expect run_command("validate crate.obj")
+      == failed(1, "crate.obj: byte 0: this isn't a packed mesh")
+    expect run_command("validate lost") == failed(2, "lost: no such file or folder")
+  })
+}

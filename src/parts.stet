@@ -14,13 +14,21 @@ pub fn IndexWidth.with_bits(bits: Int) -> IndexWidth? {
 
 pub data Indices { a: u32, b: u32, c: u32 }
 
-pub fn Indices.are_below(self, limit: Int) -> Bool { @a < limit and @b < limit and @c < limit }
-
 pub type Part { pub readonly vertices: List<Vertex> = [], pub readonly indices: List<Indices> = [] }
   // No index ever reaches beyond its own part's vertices.
   claim every each in @indices {
     each.a < @vertices.size and each.b < @vertices.size and each.c < @vertices.size
   }
+
+// Returns none if an index reaches beyond the vertices.
+pub fn Part.checked(take vertices: List<Vertex>, take indices: List<Indices>) -> Part? {
+  claim if result is some(part) {
+    part.vertices == old vertices and part.indices == old indices
+  }
+
+  if indices.any(each => max(each.a, max(each.b, each.c)) >= vertices.size) { return none }
+  Part { vertices, indices }
+}
 
 // The triangles that a renderer draws for this part.
 pub spec fn Part.drawn(self) -> [Triangle] { looked_up(@indices, @vertices) }
