@@ -2,6 +2,7 @@
 import cli
 import io
 import system
+import ./bounds
 import ./decoder
 import ./encoder
 import ./mesh { Mesh }
@@ -14,6 +15,7 @@ import ./reports
 type Command =
   | pack(model: cli.File, PackOptions)  // pack a text model into a binary file
   | validate(file: cli.File)            // check a packed file, and count what it holds
+  | bounds(file: cli.File)              // print the least and greatest x, y and z of a packed file
 
 data PackOptions {
   out: cli.File,               // the file to write
@@ -76,6 +78,10 @@ fn run(command: Command) {
       pack(model, options.out.path(), width)
     }
     :validate(file) => Console.print("valid: {reports.summary(read_mesh(file))}")
+    :bounds(file) => {
+      box = bounds.of(read_mesh(file)) else panic("a valid file has a vertex")
+      Console.print(reports.bounds_text(box))
+    }
   }
 }
 

@@ -64,3 +64,12 @@ test "validate counts what a good file holds, and says where a bad one is wrong"
     expect run_command("validate lost") == failed(2, "lost: no such file or folder")
   })
 }
+
+test "bounds covers the faces, and not a position that none of them uses" with scenarios {
+  with_tool(() => {
+    write_file("in", concat([crate, "v 99 99 99\n"]))
+    expect run_command("pack in -o out") == CommandResult {}
+    expect run_command("bounds out") == CommandResult { stdout: "min -1 0 -1\nmax 1 1.5 1\n" }
+    expect run_command("bounds in") == failed(1, "in: byte 0: this isn't a packed mesh")
+  })
+}

@@ -1,5 +1,7 @@
 // Describes a mesh as text.
+import ./bounds { Bounds }
 import ./mesh { Mesh }
+import ./vertex { Xyz }
 
 pub fn summary(mesh: Mesh) -> Text {
   parts = mesh.groups.sum(group => group.parts.size)
@@ -13,3 +15,8 @@ pub fn summary(mesh: Mesh) -> Text {
 
   "{counts.join(", ")}, {mesh.width.bits}-bit indices"
 }
+
+pub fn bounds_text(box: Bounds) -> Text { "min {xyz_text(box.low)}\nmax {xyz_text(box.high)}" }
+
+// Each number has the fewest digits that read back as the same float.
+fn xyz_text(xyz: Xyz) -> Text { "{xyz.x.value()} {xyz.y.value()} {xyz.z.value()}" }

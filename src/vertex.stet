@@ -21,6 +21,11 @@ pub fn Coordinate.from_float(value: F32) -> Coordinate? {
 
 pub fn Coordinate.value(self) -> F32 { F32.from_bits(@bits) }
 
+// An integer that's in the same order as the numbers, which lets proofs compare coordinates.
+pub fn Coordinate.rank(self) -> Int {
+  if @bits < negative_zero { @bits } else { Int(negative_zero) - Int(@bits) }
+}
+
 pub data Xyz { x: Coordinate, y: Coordinate, z: Coordinate }
 pub data Uv { u: Coordinate, v: Coordinate }
 pub data Vertex { position: Xyz, normal: Xyz? = none, uv: Uv? = none }
@@ -41,9 +46,10 @@ pub fn Triangle.has_layout(self, layout: Layout) -> Bool {
   @a.layout() == layout and @b.layout() == layout and @c.layout() == layout
 }
 
-test "coordinates are equal exactly when their numbers are" (a: F32, b: F32) {
+test "coordinates compare as their numbers do" (a: F32, b: F32) {
   if Coordinate.from_float(a) is some(first) and Coordinate.from_float(b) is some(second) {
     expect (first == second) == (a == b)
+    expect (first.rank() < second.rank()) == (a < b)
     expect first.value() == a
   } else {
     expect not (a.is_finite() and b.is_finite())
