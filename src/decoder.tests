@@ -1,17 +1,6 @@
 import ./encoder { encode }
-import ./samples { packed, triangle }
+import ./samples { packed, triangle, with_one_layout }
 import ./vertex { Triangle }
-
-// Gives the other corners the first one's layout, by leaving out or borrowing attributes.
-fn with_one_layout(each: Triangle) -> Triangle {
-  like_first = [each.b, each.c].map(corner => Vertex {
-    position: corner.position,
-    normal: each.a.normal.map(normal => corner.normal else normal),
-    uv: each.a.uv.map(uv => corner.uv else uv),
-  })
-
-  Triangle { a: each.a, b: like_first[0], c: like_first[1] }
-}
 
 test "decoding undoes encoding" (first: Triangle, others: List<(u8, Triangle)>, width: IndexWidth) {
   // The names' lengths reach every amount of padding.

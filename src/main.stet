@@ -16,6 +16,7 @@ type Command =
   | pack(model: cli.File, PackOptions)  // pack a text model into a binary file
   | validate(file: cli.File)            // check a packed file, and count what it holds
   | bounds(file: cli.File)              // print the least and greatest x, y and z of a packed file
+  | print(file: cli.File)               // print a packed file as an OBJ model
 
 data PackOptions {
   out: cli.File,               // the file to write
@@ -81,6 +82,10 @@ fn run(command: Command) {
     :bounds(file) => {
       box = bounds.of(read_mesh(file)) else panic("a valid file has a vertex")
       Console.print(reports.bounds_text(box))
+    }
+    :print(file) => {
+      mesh = read_mesh(file)
+      io.with_stdout(add => reports.write_obj(mesh, add))
     }
   }
 }

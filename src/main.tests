@@ -2,7 +2,8 @@
 import server/scenarios {
   CommandResult, check_all_or_nothing, read_file, read_file_bytes, run_command, write_file,
 }
-import ./samples { packed, triangle }
+import ./samples { packed, triangle, with_one_layout }
+import ./vertex { Triangle }
 
 const crate: [u8] = embed "../examples/crate.obj"
 const one_face = "v 1 0 0\nv 2 0 0\nv 3 0 0\nf 1 2 3\n"
@@ -71,5 +72,63 @@ test "bounds covers the faces, and not a position that none of them uses" with s
     expect run_command("pack in -o out") == CommandResult {}
     expect run_command("bounds out") == CommandResult { stdout: "min -1 0 -1\nmax 1 1.5 1\n" }
     expect run_command("bounds in") == failed(1, "in: byte 0: this isn't a packed mesh")
+  })
+}
+
+test "print writes an OBJ model, with an object for each part" with scenarios {
+  with_tool(() => {
+    write_file(
+      "in",
+      """
+        v 0.1 -0 1e30
+        vt 0.5 1
+        vn 0 0 1
+        usemtl Oak #2
+        f 1/1/1 1/1/1 1/1/1
+        f 1//1 1//1 1//1
+        usemtl
+        f 1/1 1/1 1/1
+        """,
+    )
+
+    expect run_command("pack in -o out") == CommandResult {}
+    expect run_command("print out") == CommandResult {
+      stdout: """
+        # 3 parts, 3 vertices, 3 triangles, 16-bit indices
+
+        o part_1
+        v 0.1 0 1e+30
+        vt 0.5 1
+        f 1/1 1/1 1/1
+
+        usemtl Oak #2
+
+        o part_2
+        v 0.1 0 1e+30
+        vn 0 0 1
+        f 2//1 2//1 2//1
+
+        usemtl Oak #2
+
+        o part_3
+        v 0.1 0 1e+30
+        vt 0.5 1
+        vn 0 0 1
+        f 3/2/2 3/2/2 3/2/2
+
+        """,
+    }
+  })
+}
+
+test "packing what print writes gives the same file" (first: Triangle, others: List<(u8, Triangle)>)
+    with scenarios {
+  triangles = (others + [(0, first)]).map(((n, each)) => ("m".repeat(n % 3), with_one_layout(each)))
+  file = encoder.encode(packed(triangles, :short))
+  with_tool(() => {
+    write_file("first", file)
+    write_file("printed", run_command("print first").stdout)
+    expect run_command("pack printed -o second") == CommandResult {}
+    expect read_file_bytes("second") == file
   })
 }

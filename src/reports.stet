@@ -1,7 +1,8 @@
 // Describes a mesh as text.
 import ./bounds { Bounds }
 import ./mesh { Mesh }
-import ./vertex { Xyz }
+import ./parts { Part }
+import ./vertex { Layout, Xyz }
 
 pub fn summary(mesh: Mesh) -> Text {
   parts = mesh.groups.sum(group => group.parts.size)
@@ -17,6 +18,58 @@ pub fn summary(mesh: Mesh) -> Text {
 }
 
 pub fn bounds_text(box: Bounds) -> Text { "min {xyz_text(box.low)}\nmax {xyz_text(box.high)}" }
+
+// Passes `add` the mesh as an OBJ model, a line at a time. Packing that gives the same mesh again.
+pub fn write_obj<E>(mesh: Mesh, add: fn([u8]) fails E) {
+  add("# {summary(mesh)}\n")
+  var written = Written {}, number = 0
+  for group in mesh.groups {
+    // Groups that have no material come first, so they never have to undo a `usemtl`.
+    if not group.surface.material.is_empty() {
+      add(concat(["\nusemtl ", group.surface.material, "\n"]))
+    }
+
+    for part in group.parts {
+      number += 1
+      add("\no part_{number}\n")
+      write_part(part, group.surface.layout, edit written, add)
+    }
+  }
+}
+
+// OBJ numbers each kind of attribute through the whole model, so this counts those of earlier
+// parts.
+type Written { positions: Int = 0, uvs: Int = 0, normals: Int = 0 }
+
+fn write_part<E>(part: Part, layout: Layout, edit written: Written, add: fn([u8]) fails E) {
+  for each in part.vertices {
+    add("v {xyz_text(each.position)}\n")
+    if each.uv is some(uv) { add("vt {uv.u.value()} {uv.v.value()}\n") }
+    if each.normal is some(normal) { add("vn {xyz_text(normal)}\n") }
+  }
+
+  for each in part.indices {
+    var line = "f"
+    for index in [each.a, each.b, each.c] { add_corner(edit line, index, layout, written) }
+    line.push('\n')
+    add(line)
+  }
+
+  written.positions += part.vertices.size
+  if layout.has_uv { written.uvs += part.vertices.size }
+  if layout.has_normal { written.normals += part.vertices.size }
+}
+
+fn add_corner(edit line: Text, index: Int, layout: Layout, written: Written) {
+  line.add(" {written.positions + index + 1}")
+  if layout.has_uv {
+    line.add("/{written.uvs + index + 1}")
+  } else if layout.has_normal {
+    line.push('/')
+  }
+
+  if layout.has_normal { line.add("/{written.normals + index + 1}") }
+}
 
 // Each number has the fewest digits that read back as the same float.
 fn xyz_text(xyz: Xyz) -> Text { "{xyz.x.value()} {xyz.y.value()} {xyz.z.value()}" }

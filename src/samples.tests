@@ -38,3 +38,14 @@ pub fn packed(triangles: [(Text, Triangle)], width: IndexWidth) -> Mesh {
 
   packer.finish()
 }
+
+// Gives the other corners the first one's layout, by leaving out or borrowing attributes.
+pub fn with_one_layout(each: Triangle) -> Triangle {
+  like_first = [each.b, each.c].map(corner => Vertex {
+    position: corner.position,
+    normal: each.a.normal.map(normal => corner.normal else normal),
+    uv: each.a.uv.map(uv => corner.uv else uv),
+  })
+
+  Triangle { a: each.a, b: like_first[0], c: like_first[1] }
+}
