@@ -17,6 +17,7 @@ pub table Mistake   | message: LogLine {
   missing_uv        | "a corner names a texture coordinate that isn't defined above it"
   too_few_corners   | "a face needs at least three corners"
   mixed_corners     | "the corners of a face have to have the same attributes"
+  not_convex        | "this face isn't convex, and cutting it would turn a triangle over"
   unfinished        | "the model ends in the middle of a statement"
 }
 
@@ -96,8 +97,11 @@ fn Reader.read_face(edit self, arguments: [u8], on_face: fn(Surface, [Triangle])
   layout = corners[0].layout()
   if corners.any(corner => corner.layout() != layout) { fail Mistake.mixed_corners }
 
+  triangles = faces.fan(corners)
+  if faces.is_folded(triangles) { fail Mistake.not_convex }
+
   @surface.layout = layout
-  on_face(@surface, faces.fan(corners))
+  on_face(@surface, triangles)
 }
 
 fn Reader.parse_corner(self, word: [u8]) -> Vertex {

@@ -78,3 +78,9 @@ test "each mistake is reported with its line" {
   expect mistake_in("f 1//1 2//1 3") == :mixed_corners
   expect mistake_in("f 1 2 3 \\") == :unfinished
 }
+
+test "a face that can't be cut without turning a triangle over is refused" {
+  dart = "v 0 0 0\nv 2 1 0\nv 4 0 0\nv 2 3 0\n"
+  expect read_all(dart + "f 1 2 3 4") fails Error { line: 5, mistake: :not_convex }
+  expect read_all(dart + "f 2 3 4 1").size == 2
+}
