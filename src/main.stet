@@ -72,16 +72,19 @@ fn read_mesh(file: cli.File) -> Mesh {
   }
 }
 
+// Unlike `Console.print`, this fails if the output is lost.
+fn print_line(text: Str) { io.with_stdout(add => add("{text}\n")) }
+
 fn run(command: Command) {
   match command {
     :pack(model, options) => {
       width = IndexWidth.with_bits(options.index_bits) else panic("the option was checked")
       pack(model, options.out.path(), width)
     }
-    :validate(file) => Console.print("valid: {reports.summary(read_mesh(file))}")
+    :validate(file) => print_line("valid: {reports.summary(read_mesh(file))}")
     :bounds(file) => {
       box = bounds.of(read_mesh(file)) else panic("a valid file has a vertex")
-      Console.print(reports.bounds_text(box))
+      print_line(reports.bounds_text(box))
     }
     :print(file) => {
       mesh = read_mesh(file)

@@ -32,5 +32,13 @@ expect_text err 'the model itself'
 expect_exit 2 "$PROGRAM" pack missing -o square.mesh
 expect_text err 'no such file or folder'
 
+# Output that's lost is reported like any other file error.
+if [ -w /dev/full ]; then
+  for command in validate bounds print; do
+    expect_exit 2 sh -c '"$PROGRAM" "$1" square.mesh > /dev/full' sh "$command"
+    expect_text err 'standard output'
+  done
+fi
+
 expect_exit 0 "$PROGRAM" --help
 expect_text out usage
