@@ -4,6 +4,8 @@
 - **Which text format?** The spec doesn't name one. It describes Wavefront OBJ, so that's what is read.
 - **What about a face that isn't convex?** A face is cut into a fan from its first corner. If that
   would turn a triangle over, the model is refused. Any other face is accepted, convex or not.
+  Slivers that come from rounding don't count, up to 0.1% of the face's area beyond what 32-bit
+  floats explain. Should concave faces be cut some other way instead?
 
 ## Rules that must always hold
 1. Every triangle appears exactly once, with its material and facing direction unchanged.
@@ -14,3 +16,21 @@
 5. Every buffer starts at an aligned offset in the file.
 6. A damaged file is reported, and never crashes the program or passes as a good one.
 7. A pack that fails leaves the old output as it was, and a pack never overwrites its own input.
+
+## Other rules
+- `v`, `vt`, `vn`, `f` and `usemtl` are read. `o`, `g`, `s`, `mg`, `mtllib`, `maplib` and `usemap` are
+  ignored, so no material file is opened and no normals are made up.
+- Lines and points (`l`, `p`) are left out with a warning. Any other statement is refused.
+- A position's weight or color and a texture coordinate's depth aren't stored. A missing v is 0.
+- Numbers are rounded to 32-bit floats before corners are compared, and -0 becomes 0. Normals aren't
+  normalized. An infinity, a NaN or a number that's too large is refused.
+- A corner can only name what's defined above it. All of a face's corners need the same attributes.
+- A material's name is the rest of its line, byte for byte, even if that has a `#`. Faces before any
+  `usemtl`, or after one with no name, have no material.
+- Lines end with LF or CR LF. A backslash continues only `v`, `vt`, `vn`, `f`, `l` and `p`.
+- Repeated triangles and those with no area are kept. Positions that no face uses are dropped, and
+  don't count toward the bounds. A model with no faces is refused.
+- Faces of one material that have different attributes go in separate parts.
+- Within a group, triangles keep the model's order. Where a group is divided, a corner that two parts
+  use is stored in both.
+- `bounds` and `print` refuse any file that `validate` does.
