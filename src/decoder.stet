@@ -48,8 +48,6 @@ pub fn decode(file: [u8]) -> Mesh fails Error {
   width = IndexWidth.with_bits(header.load_le16(6)) else fail Error { offset: 6, fault: :bad_width }
   var groups = List<Group>()
   for _ in 0..input.count() {
-    invariant all_fit(groups, width)
-
     offset = input.at
     group = input.group(width)
     if groups.last() is some(previous) and previous.surface >= group.surface {

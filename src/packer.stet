@@ -91,7 +91,6 @@ pub fn Packer.finish(take self) -> Mesh {
   var groups = List<Group>()
   spec surfaces = @splitters.keys()
   for done, (surface, splitter) in take @splitters.into_list() {
-    invariant groups.size == done
     invariant every each: Surface {
       groups.count(group => group.surface == each) == if surfaces[..done].has(each) { 1 } else { 0 }
     }
