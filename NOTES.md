@@ -5,7 +5,8 @@
 - **What about a face that isn't convex?** A face is cut into a fan from its first corner. If that
   would turn a triangle over, the model is refused. Any other face is accepted, convex or not.
   Slivers that come from rounding don't count, up to 0.1% of the face's area beyond what 32-bit
-  floats explain. Should concave faces be cut some other way instead?
+  floats explain, which is taken to be an error in each coordinate of 2^-23 of its size. Should
+  concave faces be cut some other way instead?
 
 ## Rules that must always hold
 1. Every triangle appears exactly once, with its material and facing direction unchanged.

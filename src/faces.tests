@@ -60,3 +60,70 @@ test "a convex face never folds, wherever it is and whichever corner is first" (
       + vec3(F64(center.0), F64(center.1), F64(center.2))
   }))
 }
+
+// Lays a flat shape in the plane of two axes, at a place on the third that shouldn't matter.
+fn laid_out(points: [(F64, F64)], axes: (Size, Size)) -> List<Vec3<F64>> {
+  points.map(((x, y)) => {
+    var at = [1e9; 3]
+    at[axes.0] = x
+    at[axes.1] = y
+    vec3(at[0], at[1], at[2])
+  })
+}
+
+const planes: List<(Size, Size)> = [(0, 1), (1, 0), (0, 2), (2, 0), (1, 2), (2, 1)]
+
+// A square that starts at `low` on the y axis, with the middle of that side pushed in. Its first
+// triangle is the dent, which faces backward and covers `depth / (2 * side)` of the square.
+fn dented_square(side: F64, depth: F64, low: F64 = 0.0) -> List<(F64, F64)> {
+  [(0.0, low), (side / 2.0, low + depth), (side, low), (side, low + side), (0.0, low + side)]
+}
+
+test "a sliver may face backward up to 0.1% of the face's area, and no more" {
+  plane = each(planes)
+  side = each(1e-20, 1.0, 1e20)
+  expect not folds(laid_out(dented_square(side, depth: 0.00199 * side), plane))
+  expect folds(laid_out(dented_square(side, depth: 0.00201 * side), plane))
+}
+
+test "slivers add up" {
+  // Each dent is 0.075% of the square.
+  bottom = (500.0, 1.5)
+  left = (1.5, 500.0)
+  corners = [(1000.0, 0.0), (1000.0, 1000.0), (0.0, 1000.0)]
+  expect not folds(flat([(0.0, 0.0), bottom] + corners))
+  expect not folds(flat([(0.0, 0.0)] + corners + [left]))
+  expect folds(flat([(0.0, 0.0), bottom] + corners + [left]))
+}
+
+// At 2^23 each corner may be off by 1, so rounding explains a dent of 2: the middle moved in, and
+// the ends moved out. With a side of 64, the 0.1% is worth only 0.128 more.
+test "far from the origin, a dent is excused only as far as rounding explains it" {
+  plane = each(planes)
+  low = each(8_388_608.0, -8_388_608.0)
+  expect not folds(laid_out(dented_square(64.0, depth: 2.0, low), plane))
+  expect folds(laid_out(dented_square(64.0, depth: 3.0, low), plane))
+
+  // Nearer in, rounding explains a dent of only 1.75.
+  expect folds(laid_out(dented_square(64.0, depth: 2.0, low: low * 0.875), plane))
+}
+
+test "rounding along a side doesn't excuse a dent across it" {
+  moved = dented_square(64.0, depth: 0.25).map(((x, y)) => (x + 8_388_608.0, y))
+  expect folds(laid_out(moved, each(planes)))
+}
+
+// The model uses exact integers. On a grid this small, any triangle is more than a sliver.
+type GridLine = Int where 0 <= it <= 7
+type GridFace = List<(GridLine, GridLine)> where 3 <= it.size <= 8
+
+test "a face folds just if its triangles wind both ways" (corners: GridFace, tilt: (i8, i8)) {
+  (x0, y0) = corners[0]
+  turns = List.filled_by(corners.size - 2, i => {
+    ((x1, y1), (x2, y2)) = (corners[i + 1], corners[i + 2])
+    (x1 - x0) * (y2 - y0) - (y1 - y0) * (x2 - x0)
+  })
+
+  points = corners.map(((x, y)) => vec3(F64(x), F64(y), F64(x * tilt.0 + y * tilt.1) / 16.0))
+  expect folds(points) == (turns.any(turn => turn > 0) and turns.any(turn => turn < 0))
+}
