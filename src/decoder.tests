@@ -13,8 +13,8 @@ test "decoding undoes encoding" (first: Triangle, others: List<(u8, Triangle)>, 
 
 // The groups start at 16 and 128. In the first, the name is at 36, the part's header at 48, its
 // vertices at 64 and its indices at 112. The checksum is at 240.
-fn sample() -> List<u8> {
-  encode(packed([("a", triangle(1, 2, 3)), ("b", triangle(4, 5, 6))], :byte))
+fn sample(width: IndexWidth = :byte) -> List<u8> {
+  encode(packed([("a", triangle(1, 2, 3)), ("b", triangle(4, 5, 6))], width))
 }
 
 // Adds a correct checksum, as a faulty or hostile writer would.
@@ -37,6 +37,22 @@ test "each broken rule is reported with its offset" {
   expect decode(patched(36, each("b", "c"))) fails Error { offset: 128, fault: :out_of_order }
   expect decode(patched(47, [1])) fails Error { offset: 37, fault: :bad_padding }
   expect decode(patched(48, [0, 1])) fails Error { offset: 48, fault: :too_many_vertices }
+}
+
+// The file ends after the part's header, so a count that's allowed gets as far as the first vertex.
+test "a part may have as many vertices as FORMAT.md says, and no more" {
+  (width, most) = each((IndexWidth.byte, u64(255)), (:short, 65_535), (:long, 4_294_967_295))
+  start = copy sample(width)[..48]
+  triangle_count = u64(1).le_bytes()
+  expect decode(sealed(concat([start, most.le_bytes(), triangle_count]))) fails Error {
+    offset: 64,
+    fault: :truncated,
+  }
+
+  expect decode(sealed(concat([start, (most + 1).le_bytes(), triangle_count]))) fails Error {
+    offset: 48,
+    fault: :too_many_vertices,
+  }
 }
 
 test "a count of zero is refused" {

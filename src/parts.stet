@@ -8,7 +8,13 @@ pub table IndexWidth | bits: Int | max_vertices: Int {
   long               | 32        | 0xffff_ffff
 }
 
+// A part may use every other index, so none is divided sooner than its width demands.
+claim every width: IndexWidth { width.max_vertices == (1 << width.bits) - 1 }
+
 pub fn IndexWidth.with_bits(bits: Int) -> IndexWidth? {
+  claim (result is not none) == (bits is 8 | 16 | 32)
+  claim if result is some(width) { width.bits == bits }
+
   IndexWidth.all.first_where(width => width.bits == bits)
 }
 

@@ -110,5 +110,21 @@ def terrain():
         yield "grass", [(each, (0, 0, 1), (each[0] / 512, each[1] / 512)) for each in square(x, y)]
 
 
+# A strip with more corners than 20 bits can number stays in one part with 32-bit indices. Its
+# corners are all different, so the buffers are known exactly.
+def check_long_strip(count):
+    positions = [(i // 2, i % 2, 0) for i in range(count)]
+    with open("strip.obj", "w") as model:
+        model.writelines(f"v {x} {y} {z}\n" for x, y, z in positions)
+        model.writelines(f"f {i + 1} {i + 2} {i + 3}\n" for i in range(count - 2))
+
+    run("pack", "strip.obj", "-o", "strip.mesh", "--index-bits", "32")
+    indices = tuple(i + corner for i in range(count - 2) for corner in range(3))
+    assert read_packed(open("strip.mesh", "rb").read(), 32) == {("", False, False): [(positions, indices)]}
+    summary = f"valid: 1 part, {count:,} vertices, {count - 2:,} triangles, 32-bit indices\n"
+    assert run("validate", "strip.mesh").decode() == summary
+
+
 check(list(patchwork(random.Random(1))), [8, 16, 32])
 check(list(terrain()), [16, 32])
+check_long_strip(1_100_000)
