@@ -10,16 +10,19 @@ spec fn Bounds.holds(self, point: Xyz) -> Bool {
     and @low.z.rank() <= point.z.rank() <= @high.z.rank()
 }
 
-// Returns none if the mesh has no vertices.
-pub fn of(mesh: Mesh) -> Bounds? {
+pub fn of(mesh: Mesh) -> Bounds {
+  // Every mesh has a vertex to start from.
+  claim never panics
+
   // No vertex lies outside the bounds.
   claim every group in mesh.groups {
     every part in group.parts {
-      every each in part.vertices { result is some(bounds) and bounds.holds(each.position) }
+      every each in part.vertices { result.holds(each.position) }
     }
   }
 
-  var found: Bounds? = none
+  first = mesh.groups[0].parts[0].vertices[0].position
+  var found = Bounds { low: first, high: first }
   for group in mesh.groups {
     for part in group.parts {
       for each in part.vertices { found = widened(found, each.position) }
@@ -29,8 +32,8 @@ pub fn of(mesh: Mesh) -> Bounds? {
   found
 }
 
-fn widened(bounds: Bounds?, point: Xyz) -> Bounds {
-  Bounds { low, high } = bounds else return Bounds { low: point, high: point }
+fn widened(bounds: Bounds, point: Xyz) -> Bounds {
+  Bounds { low, high } = bounds
   Bounds {
     low: Xyz { x: lower(low.x, point.x), y: lower(low.y, point.y), z: lower(low.z, point.z) },
     high: Xyz {

@@ -2,8 +2,10 @@ import ./samples { packed }
 import ./vertex { Triangle, Vertex }
 
 test "the bounds are the least and greatest number on each axis" (
-  triangles: List<(u8, Xyz, Xyz, Xyz)>,
+  first: (u8, Xyz, Xyz, Xyz),
+  others: List<(u8, Xyz, Xyz, Xyz)>,
 ) {
+  triangles = others + [first]
   mesh = packed(
     triangles.map(
       ((material, a, b, c)) => (
@@ -18,11 +20,7 @@ test "the bounds are the least and greatest number on each axis" (
     :byte,
   )
 
-  found = of(mesh) else {
-    expect triangles.is_empty()
-    return
-  }
-
+  found = of(mesh)
   points = triangles.flat_map(((_, a, b, c)) => [a, b, c])
   expect found.low.x == points.min_by(point => point.x.value())?.x
   expect found.low.y == points.min_by(point => point.y.value())?.y

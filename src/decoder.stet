@@ -27,8 +27,6 @@ pub table Fault     | message: LogLine {
 pub data Error { offset: Int, fault: Fault }
 
 pub fn decode(file: [u8]) -> Mesh fails Error {
-  claim if succeeds { not result.groups.is_empty() }
-
   // Nothing is accepted unless it ends with the checksum of all that comes before.
   claim if succeeds {
     file.le32(file.size - 4) == crc.crc32(0, file[..file.size - 4])
@@ -65,7 +63,7 @@ type Input { bytes: [u8], at: Size } where at <= bytes.size
 
 fn Input.group(edit self, width: IndexWidth) -> Group {
   claim if succeeds {
-    every part in result.parts { fits(part, result.surface.layout, width) }
+    result.is_filled() and every part in result.parts { fits(part, result.surface.layout, width) }
   }
 
   offset = @at
@@ -83,7 +81,9 @@ fn Input.group(edit self, width: IndexWidth) -> Group {
 }
 
 fn Input.part(edit self, layout: Layout, width: IndexWidth) -> Part {
-  claim if succeeds { fits(result, layout, width) }
+  claim if succeeds {
+    fits(result, layout, width) and not result.indices.is_empty()
+  }
 
   offset = @at
   vertex_count = @count()

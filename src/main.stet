@@ -57,11 +57,12 @@ fn pack(model: cli.File, out: Path, width: IndexWidth) {
 
   if io.is_same_file(model.path(), out) { fail Failure.bad_command("--out is the model itself") }
 
-  mesh = read_model(model, width).finish()
-  if mesh.groups.is_empty() {
+  packer = read_model(model, width)
+  if packer.is_empty() {
     fail Failure.bad_input("{model.text()}: the model has no faces")
   }
 
+  mesh = packer.finish()
   io.save_or_print(out, add => add(encoder.encode(mesh)))
 }
 
@@ -82,10 +83,7 @@ fn run(command: Command) {
       pack(model, options.out.path(), width)
     }
     :validate(file) => print_line("valid: {reports.summary(read_mesh(file))}")
-    :bounds(file) => {
-      box = bounds.of(read_mesh(file)) else panic("a valid file has a vertex")
-      print_line(reports.bounds_text(box))
-    }
+    :bounds(file) => print_line(reports.bounds_text(bounds.of(read_mesh(file))))
     :print(file) => {
       mesh = read_mesh(file)
       io.with_stdout(add => reports.write_obj(mesh, add))

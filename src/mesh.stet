@@ -33,12 +33,26 @@ pub spec fn all_fit(groups: [Group], width: IndexWidth) -> Bool {
   }
 }
 
+// The group has a part, and each of its parts has a triangle.
+pub spec fn Group.is_filled(self) -> Bool {
+  not @parts.is_empty() and every part in @parts { not part.indices.is_empty() }
+}
+
+// The groups are sorted, and no two have the same surface.
+pub spec fn are_in_order(groups: [Group]) -> Bool {
+  every i in 1..groups.size { groups[i - 1].surface < groups[i].surface }
+}
+
 pub type Mesh { pub readonly width: IndexWidth, pub readonly groups: List<Group> }
   // No part outgrows the index width, or has a vertex that its buffer can't store.
   claim all_fit(@groups, @width)
+  // There's a group, and no group or part is empty.
+  claim not @groups.is_empty() and every group in @groups { group.is_filled() }
+  claim are_in_order(@groups)
 
 pub fn Mesh.new(width: IndexWidth, take groups: List<Group>) -> Mesh {
-  proved require all_fit(groups, width)
+  proved require all_fit(groups, width), are_in_order(groups)
+  proved require not groups.is_empty(), every group in groups { group.is_filled() }
   claim result.width == width and result.groups == old groups
 
   Mesh { width, groups }

@@ -10,7 +10,9 @@ spec fn Splitter.triangles(self) -> [Triangle] { drawn(@full) + @open.part.drawn
 
 spec fn Splitter.is_sound(self, surface: Surface, width: IndexWidth) -> Bool {
   fits(@open.part, surface.layout, width) and every part in @full {
-    fits(part, surface.layout, width) and are_distinct(part.vertices)
+    fits(part, surface.layout, width)
+      and are_distinct(part.vertices)
+      and not part.indices.is_empty()
   }
 }
 
@@ -38,6 +40,7 @@ fn Splitter.finish(take self) -> List<Part> {
 
 pub type Packer { pub readonly width: IndexWidth, splitters: Map<Surface, Splitter> }
   claim every surface, splitter in @splitters { splitter.is_sound(surface, @width) }
+  claim every _, splitter in @splitters { not splitter.open.part.indices.is_empty() }
 
 // The triangles that have been added for a surface, in order.
 pub spec fn Packer.triangles(self, surface: Surface) -> [Triangle] {
@@ -64,13 +67,23 @@ pub fn Packer.add(edit self, surface: Surface, triangles: [Triangle]) {
   for done, triangle in triangles {
     invariant splitter.triangles() == before + triangles[..done]
     invariant splitter.is_sound(surface, @width)
+    invariant not splitter.open.part.indices.is_empty()
+      or (done == 0 and splitter.open.part.vertices.is_empty())
 
     splitter.add(triangle, @width)
   }
 }
 
+// Whether no triangle has been added.
+pub fn Packer.is_empty(self) -> Bool {
+  claim result == every surface: Surface { @triangles(surface) == [] }
+
+  @splitters.is_empty()
+}
+
 // The groups are sorted, so those of one material are side by side.
 pub fn Packer.finish(take self) -> Mesh {
+  proved require not @is_empty()
   claim result.width == old @width
 
   // Each group draws exactly the triangles that were added for its surface, corner for corner.
@@ -95,9 +108,15 @@ pub fn Packer.finish(take self) -> Mesh {
       groups.count(group => group.surface == each) == if surfaces[..done].has(each) { 1 } else { 0 }
     }
 
+    invariant groups.size == done and every i, group in groups { group.surface == surfaces[i] }
+
     groups.push(Group { surface, parts: splitter.finish() })
   }
 
+  // No two groups tie, so sorting puts each strictly after the last.
+  prove groups.all_distinct(group => group.surface)
+  spec unsorted = groups
   groups.sort_by(group => group.surface)
+  proof permutation_distinct(groups, unsorted, group => group.surface)
   Mesh.new(width, groups)
 }

@@ -31,6 +31,13 @@ test "a full part still takes a triangle whose corners it has" {
   expect part_sizes(strip(254) + [triangle(0, 998, 999)], :byte) == [254, 3]
 }
 
+test "a packer is empty until it has a triangle" {
+  var packer = Packer.new(:short)
+  expect packer.is_empty()
+  packer.add(surface("stone"), [triangle(1, 1, 1)])
+  expect not packer.is_empty()
+}
+
 test "repeated and flat triangles are kept" {
   expect part_sizes([triangle(1, 2, 3), triangle(1, 2, 3), triangle(4, 4, 4)], :byte) == [4]
 }
