@@ -33,6 +33,7 @@ fn Splitter.add(edit self, triangle: Triangle, width: IndexWidth) {
 
 fn Splitter.finish(take self) -> List<Part> {
   claim drawn(result) == (old self).triangles()
+  claim result == old @full + [old @open.part]
 
   Splitter { full, open } = take self
   full + [open.finish()]
@@ -109,6 +110,7 @@ pub fn Packer.finish(take self) -> Mesh {
     }
 
     invariant groups.size == done and every i, group in groups { group.surface == surfaces[i] }
+    invariant every group in groups { group.is_filled() }
 
     groups.push(Group { surface, parts: splitter.finish() })
   }
