@@ -3,7 +3,12 @@ must not panic
 
 import crc
 import ./file_format { alignment }
-import ./mesh { Group, MaterialName, Mesh, Surface, all_fit, fits }
+import ./format_spec {
+  body_bytes, file_bytes, file_header, group_bytes, group_header, groups_bytes, index_buffer,
+  index_bytes, padded, padding, part_bytes, parts_bytes, triangle_bytes, u32_bytes, u64_bytes,
+  uv_bytes, vertex_buffer, vertex_bytes, xyz_bytes,
+}
+import ./mesh { Group, MaterialName, Mesh, Surface, all_fit, are_in_order, fits }
 import ./parts { IndexWidth, Indices, Part }
 import ./vertex { Coordinate, Layout, Uv, Vertex, Xyz }
 
@@ -27,6 +32,9 @@ pub table Fault     | message: LogLine {
 pub data Error { offset: Int, fault: Fault }
 
 pub fn decode(file: [u8]) -> Mesh fails Error {
+  // A file is only accepted if it's the file of the mesh that's returned, byte for byte.
+  claim if succeeds { file == file_bytes(result) }
+
   // Nothing is accepted unless it ends with the checksum of all that comes before.
   claim if succeeds {
     file.le32(file.size - 4) == crc.crc32(0, file[..file.size - 4])
@@ -44,10 +52,42 @@ pub fn decode(file: [u8]) -> Mesh fails Error {
   }
 
   width = IndexWidth.with_bits(header.load_le16(6)) else fail Error { offset: 6, fault: :bad_width }
+  groups = input.groups(input.count(), width)
+  if input.at < input.bytes.size { fail Error { offset: input.at, fault: :trailing_bytes } }
+  Mesh.new(width, groups)
+}
+
+type Input { bytes: [u8], at: Size } where at <= bytes.size
+
+// What hasn't been read yet.
+spec fn Input.rest(self) -> [u8] { @bytes[@at..] }
+
+spec fn Input.is_aligned(self) -> Bool { @at % 16 == 0 }
+
+// Whether just these bytes were read since `earlier`.
+spec fn Input.has_read(self, piece: [u8], earlier: Input) -> Bool {
+  @at == earlier.at + piece.size and earlier.rest() == piece + @rest()
+}
+
+fn Input.groups(edit self, count: u64, width: IndexWidth) -> List<Group> {
+  proved require @is_aligned()
+  claim if succeeds {
+    result.size == count
+      and all_fit(result, width)
+      and are_in_order(result)
+      and every group in result { group.is_filled() }
+  }
+
+  claim if succeeds { @has_read(groups_bytes(result, width), old self) }
+
   var groups = List<Group>()
-  for _ in 0..input.count() {
-    offset = input.at
-    group = input.group(width)
+  for done in 0..count {
+    invariant groups.size == done
+      and @is_aligned()
+      and @has_read(groups_bytes(groups, width), old self)
+
+    offset = @at
+    group = @group(width)
     if groups.last() is some(previous) and previous.surface >= group.surface {
       fail Error { offset, fault: :out_of_order }
     }
@@ -55,34 +95,70 @@ pub fn decode(file: [u8]) -> Mesh fails Error {
     groups.push(group)
   }
 
-  if input.at < input.bytes.size { fail Error { offset: input.at, fault: :trailing_bytes } }
-  Mesh.new(width, groups)
+  groups
 }
 
-type Input { bytes: [u8], at: Size } where at <= bytes.size
-
 fn Input.group(edit self, width: IndexWidth) -> Group {
+  proved require @is_aligned()
   claim if succeeds {
     result.is_filled() and every part in result.parts { fits(part, result.surface.layout, width) }
   }
 
+  claim if succeeds {
+    @is_aligned() and @has_read(group_bytes(result, width), old self)
+  }
+
+  (surface, part_count) = @group_header()
+  Group { surface, parts: @parts(part_count, surface.layout, width) }
+}
+
+// Returns the group's surface, and how many parts it has.
+fn Input.group_header(edit self) -> (Surface, u64) {
+  proved require @is_aligned()
+  claim if succeeds {
+    result.1 > 0 and @has_read(padded(group_header(result.0, result.1)), old self)
+  }
+
   offset = @at
   part_count = @count()
-  name_size = @next(8).load_le64(0)
-  flags = @next(4).load_le32(0)
-  layout = file_format.layout_from_flags(flags) else fail Error { offset, fault: :bad_attributes }
-  name = @next(name_size)
-  material = MaterialName.of(name) else fail Error { offset, fault: :bad_name }
+  name_size = @le64()
+  layout = file_format.layout_from_flags(@le32()) else fail Error { offset, fault: :bad_attributes }
+  material = MaterialName.of(@next(name_size)) else fail Error { offset, fault: :bad_name }
   @skip_padding()
+  (Surface { material, layout }, part_count)
+}
+
+fn Input.parts(edit self, count: u64, layout: Layout, width: IndexWidth) -> List<Part> {
+  proved require @is_aligned()
+  claim if succeeds {
+    result.size == count
+      and every part in result { fits(part, layout, width) and not part.indices.is_empty() }
+  }
+
+  claim if succeeds {
+    @is_aligned() and @has_read(parts_bytes(result, width), old self)
+  }
 
   var parts = List<Part>()
-  for _ in 0..part_count { parts.push(@part(layout, width)) }
-  Group { surface: Surface { material, layout }, parts }
+  for done in 0..count {
+    invariant parts.size == done
+      and @is_aligned()
+      and @has_read(parts_bytes(parts, width), old self)
+
+    parts.push(@part(layout, width))
+  }
+
+  parts
 }
 
 fn Input.part(edit self, layout: Layout, width: IndexWidth) -> Part {
+  proved require @is_aligned()
   claim if succeeds {
     fits(result, layout, width) and not result.indices.is_empty()
+  }
+
+  claim if succeeds {
+    @is_aligned() and @has_read(part_bytes(result, width), old self)
   }
 
   offset = @at
@@ -90,24 +166,36 @@ fn Input.part(edit self, layout: Layout, width: IndexWidth) -> Part {
   triangle_count = @count()
   if vertex_count > u64(width.max_vertices) { fail Error { offset, fault: :too_many_vertices } }
 
-  // A count is never trusted to size a list. Reading stops at the end of the file.
-  var vertices = List<Vertex>()
-  for _ in 0..vertex_count { vertices.push(@vertex(layout)) }
-  @skip_padding()
-
+  vertices = @vertex_buffer(vertex_count, layout)
   buffer_offset = @at
-  var indices = List<Indices>()
-  for _ in 0..triangle_count {
-    indices.push(Indices { a: @index(width), b: @index(width), c: @index(width) })
-  }
-
-  @skip_padding()
-
+  indices = @index_buffer(triangle_count, width)
   Part.checked(vertices, indices) else fail Error { offset: buffer_offset, fault: :bad_index }
 }
 
+fn Input.vertex_buffer(edit self, count: u64, layout: Layout) -> List<Vertex> {
+  proved require @is_aligned()
+  claim if succeeds {
+    result.size == count and every each in result { each.layout() == layout }
+  }
+
+  claim if succeeds { @has_read(padded(vertex_buffer(result)), old self) }
+
+  // A count is never trusted to size a list. Reading stops at the end of the file.
+  var vertices = List<Vertex>()
+  for done in 0..count {
+    invariant vertices.size == done and @has_read(vertex_buffer(vertices), old self)
+
+    vertices.push(@vertex(layout))
+  }
+
+  @skip_padding()
+  vertices
+}
+
 fn Input.vertex(edit self, layout: Layout) -> Vertex {
-  claim if succeeds { result.layout() == layout }
+  claim if succeeds {
+    result.layout() == layout and @has_read(vertex_bytes(result), old self)
+  }
 
   Vertex {
     position: @xyz(),
@@ -116,40 +204,85 @@ fn Input.vertex(edit self, layout: Layout) -> Vertex {
   }
 }
 
-fn Input.xyz(edit self) -> Xyz { Xyz { x: @coordinate(), y: @coordinate(), z: @coordinate() } }
+fn Input.xyz(edit self) -> Xyz {
+  claim if succeeds { @has_read(xyz_bytes(result), old self) }
+
+  Xyz { x: @coordinate(), y: @coordinate(), z: @coordinate() }
+}
 
 fn Input.coordinate(edit self) -> Coordinate {
+  claim if succeeds { @has_read(u32_bytes(result.bits), old self) }
+
   offset = @at
-  bits = @next(4).load_le32(0)
+  bits = @le32()
   if not vertex.is_coordinate(bits) { fail Error { offset, fault: :bad_coordinate } }
   Coordinate { bits }
 }
 
+fn Input.index_buffer(edit self, count: u64, width: IndexWidth) -> List<Indices> {
+  proved require @is_aligned()
+  claim if succeeds {
+    result.size == count and @has_read(padded(index_buffer(result, width)), old self)
+  }
+
+  var indices = List<Indices>()
+  for done in 0..count {
+    invariant indices.size == done and @has_read(index_buffer(indices, width), old self)
+
+    indices.push(@triangle(width))
+  }
+
+  @skip_padding()
+  indices
+}
+
+fn Input.triangle(edit self, width: IndexWidth) -> Indices {
+  claim if succeeds { @has_read(triangle_bytes(result, width), old self) }
+
+  Indices { a: @index(width), b: @index(width), c: @index(width) }
+}
+
 fn Input.index(edit self, width: IndexWidth) -> u32 {
+  claim if succeeds { @has_read(index_bytes(result, width), old self) }
+
   match width {
     :byte => @next(1)[0]
     :short => @next(2).load_le16(0)
-    :long => @next(4).load_le32(0)
+    :long => @le32()
   }
 }
 
 fn Input.count(edit self) -> u64 {
-  claim if succeeds { result > 0 }
+  claim if succeeds { result > 0 and @has_read(u64_bytes(result), old self) }
 
   offset = @at
-  count = @next(8).load_le64(0)
+  count = @le64()
   if count == 0 { fail Error { offset, fault: :zero_count } }
   count
 }
 
+fn Input.le32(edit self) -> u32 {
+  claim if succeeds { @has_read(u32_bytes(result), old self) }
+
+  @next(4).load_le32(0)
+}
+
+fn Input.le64(edit self) -> u64 {
+  claim if succeeds { @has_read(u64_bytes(result), old self) }
+
+  @next(8).load_le64(0)
+}
+
 fn Input.skip_padding(edit self) {
+  claim if succeeds { @has_read(padding(old @at), old self) }
+
   offset = @at
-  padding = @next(u64(offset.round_up(alignment) - offset))
-  if padding.any(byte => byte != 0) { fail Error { offset, fault: :bad_padding } }
+  zeros = @next(u64(offset.round_up(alignment) - offset))
+  if zeros.any(byte => byte != 0) { fail Error { offset, fault: :bad_padding } }
 }
 
 inline fn Input.next(edit self, size: u64) -> [u8] {
-  claim if succeeds { result.size == size }
+  claim if succeeds { result.size == size and @has_read(result, old self) }
 
   start = @at
   if size > u64(@bytes.size - start) { fail Error { offset: start, fault: :truncated } }
