@@ -32,6 +32,9 @@ pub fn Part.checked(take vertices: List<Vertex>, take indices: List<Indices>) ->
     part.vertices == old vertices and part.indices == old indices
   }
 
+  claim (result is none)
+    == any each in old indices { max(each.a, max(each.b, each.c)) >= old vertices.size }
+
   if indices.any(each => max(each.a, max(each.b, each.c)) >= vertices.size) { return none }
   Part { vertices, indices }
 }
