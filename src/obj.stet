@@ -1,6 +1,7 @@
 // Reads a Wavefront OBJ model a line at a time, and passes on the triangles of each face.
 import ./faces
 import ./mesh { MaterialName, Surface }
+import ./obj_spec { Context, Step }
 import ./vertex { Coordinate, Layout, Triangle, Uv, Vertex, Xyz }
 
 pub table Mistake   | message: LogLine {
@@ -37,29 +38,63 @@ pub type Reader {
   pub readonly skipped: Int = 0,
 }
 
-pub fn Reader.new() -> Reader { Reader {} }
+pub spec fn Reader.context(self) -> Context {
+  Context {
+    positions: @positions,
+    normals: @normals,
+    uvs: @uvs,
+    material: @surface.material,
+    continued: @continued,
+  }
+}
+
+// Whether the reader is where the step leads, with the triangles and surface of any face in it.
+spec fn Reader.has_taken(self, step: Step, triangles: List<Triangle>?) -> Bool {
+  @context() == step.context and match step.face {
+    some(face) =>
+      triangles is some(found) and found == face.triangles() and face.surface == @surface
+    none => triangles is none
+  }
+}
+
+pub fn Reader.new() -> Reader {
+  claim result.context() == Context {}
+
+  Reader {}
+}
 
 pub fn Reader.read_line(edit self, line: [u8], on_face: fn(Surface, [Triangle])) {
   @line_number += 1
-  @read_text(line.trim(), on_face) catch mistake { fail Error { line: @line_number, mistake } }
+  found = @read_text(line) catch mistake { fail Error { line: @line_number, mistake } }
+  if found is some(triangles) { on_face(@surface, triangles) }
 }
 
 // Call this after the last line.
 pub fn Reader.finish(self) {
+  claim fails == (@context().continued.size > 0)
+
   if not @continued.is_empty() { fail Error { line: @line_number, mistake: :unfinished } }
 }
 
-fn Reader.read_text(edit self, text: [u8], on_face: fn(Surface, [Triangle])) {
+// Returns the triangles of the face that the line completes, if there is one.
+fn Reader.read_text(edit self, line: [u8]) -> List<Triangle>? {
+  claim if succeeds {
+    @has_taken(obj_spec.after_line((old self).context(), line), result)
+  }
+
+  text = line.trim()
+
   // If CR alone ended lines, a comment would silently hide everything after it.
   if text.has('\r') { fail Mistake.bad_line_ending }
 
   if text.ends_with("\\") and @can_continue(text) {
     @continued.extend(text[..text.size - 1])
     @continued.push(' ')
+    none
   } else if @continued.is_empty() {
-    @read_statement(text, on_face)
+    @read_statement(text)
   } else {
-    @read_statement(concat([replace(edit @continued, []), text]), on_face)
+    @read_statement(concat([replace(edit @continued, []), text]))
   }
 }
 
@@ -71,9 +106,17 @@ fn Reader.can_continue(self, text: [u8]) -> Bool {
 
 const ends_keyword = ascii_set(" \t#")
 
-fn keyword_of(statement: [u8]) -> [u8] { statement[..statement.find_in_or_end(ends_keyword)] }
+fn keyword_of(statement: [u8]) -> [u8] {
+  claim result == obj_spec.keyword(statement)
 
-fn Reader.read_statement(edit self, statement: [u8], on_face: fn(Surface, [Triangle])) {
+  statement[..statement.find_in_or_end(ends_keyword)]
+}
+
+fn Reader.read_statement(edit self, statement: [u8]) -> List<Triangle>? {
+  claim if succeeds {
+    @has_taken(obj_spec.after_statement((old self).context(), statement), result)
+  }
+
   keyword = keyword_of(statement)
   rest = statement[keyword.size..]
   arguments = rest.cut('#').0
@@ -81,17 +124,25 @@ fn Reader.read_statement(edit self, statement: [u8], on_face: fn(Surface, [Trian
     "v" => @positions.push(parse_position(arguments))
     "vn" => @normals.push(parse_normal(arguments))
     "vt" => @uvs.push(parse_uv(arguments))
-    "f" => @read_face(arguments, on_face)
+    "f" => return @read_face(arguments)
     // Here # doesn't start a comment, or "Material #1" and "Material #2" would become one.
     "usemtl" => @surface.material = MaterialName.of(rest.trim()) else fail Mistake.bad_material
     "l" | "p" => @skipped += 1
     "" | "o" | "g" | "s" | "mg" | "mtllib" | "maplib" | "usemap" => {}
     else => fail Mistake.unknown_statement
   }
+
+  none
 }
 
-fn Reader.read_face(edit self, arguments: [u8], on_face: fn(Surface, [Triangle])) {
-  corners = arguments.words().map(word => @parse_corner(word))
+fn Reader.read_face(edit self, arguments: [u8]) -> List<Triangle> {
+  claim @context() == (old self).context()
+  claim if succeeds {
+    face = obj_spec.face(@context(), arguments.word_list())
+    result == face.triangles() and face.surface == @surface
+  }
+
+  corners = @parse_corners(arguments)
   if corners.size < 3 { fail Mistake.too_few_corners }
 
   layout = corners[0].layout()
@@ -100,11 +151,25 @@ fn Reader.read_face(edit self, arguments: [u8], on_face: fn(Surface, [Triangle])
   triangles = faces.fan(corners)
   if faces.is_folded(triangles) { fail Mistake.not_convex }
 
+  prove obj_spec.face(@context(), arguments.word_list()).corners == corners
   @surface.layout = layout
-  on_face(@surface, triangles)
+  triangles
+}
+
+fn Reader.parse_corners(self, arguments: [u8]) -> List<Vertex> {
+  spec words = arguments.word_list()
+  claim if succeeds {
+    result.size == words.size and every i, each in result {
+      obj_spec.corner(@context(), words[i]) returns wanted and each == wanted
+    }
+  }
+
+  arguments.words().map(word => @parse_corner(word))
 }
 
 fn Reader.parse_corner(self, word: [u8]) -> Vertex {
+  claim if succeeds { result == obj_spec.corner(@context(), word) }
+
   (position, others) = word.cut('/')
   (uv, normal) = (others else []).cut('/')
   var corner = Vertex { position: look_up(@positions, position) else fail Mistake.missing_position }
@@ -127,17 +192,23 @@ fn look_up<T: Copy>(items: [T], digits: [u8]) -> T? {
 
 // A weight or a color may follow, and isn't stored.
 fn parse_position(arguments: [u8]) -> Xyz {
+  claim if succeeds { result == obj_spec.xyz(arguments.word_list()) }
+
   [x, y, z, ..] = parse_numbers(arguments) else fail Mistake.bad_position
   Xyz { x, y, z }
 }
 
 fn parse_normal(arguments: [u8]) -> Xyz {
+  claim if succeeds { result == obj_spec.xyz(arguments.word_list()) }
+
   [x, y, z] = parse_numbers(arguments) else fail Mistake.bad_normal
   Xyz { x, y, z }
 }
 
 // A third number is a depth, and isn't stored.
 fn parse_uv(arguments: [u8]) -> Uv {
+  claim if succeeds { result == obj_spec.uv(arguments.word_list()) }
+
   match parse_numbers(arguments) {
     [u] => Uv { u, v: Coordinate { bits: 0 } }
     [u, v] | [u, v, _] => Uv { u, v }
@@ -146,7 +217,10 @@ fn parse_uv(arguments: [u8]) -> Uv {
 }
 
 fn parse_numbers(arguments: [u8]) -> List<Coordinate> {
-  arguments.words().map(word => parse_number(word) else fail Mistake.bad_number)
-}
+  claim if succeeds {
+    result.size == arguments.word_list().size
+      and every i, each in result { each == obj_spec.number(arguments.word_list(), i) }
+  }
 
-fn parse_number(word: [u8]) -> Coordinate? { Coordinate.from_float(try word.to_f32()) }
+  arguments.words().map(word => Coordinate.parse(word) else fail Mistake.bad_number)
+}

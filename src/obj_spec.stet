@@ -1,0 +1,109 @@
+// What the lines of an OBJ model mean, as NOTES.md gives it. The reader is proved against this, so
+// it shares none of the reader's helpers: one slip mustn't change both sides.
+// It says which faces an accepted model has, and not every reason for refusing one.
+import ./mesh { MaterialName, Surface }
+import ./vertex { Coordinate, Triangle, Uv, Vertex, Xyz }
+
+pub data Meaningless {}
+
+pub spec data Face { surface: Surface, corners: List<Vertex> }
+
+// What a line needs to know of those above it.
+pub spec data Context {
+  positions: List<Xyz> = [],
+  normals: List<Xyz> = [],
+  uvs: List<Uv> = [],
+  material: List<u8> = [],
+  continued: List<u8> = [],
+}
+
+// What one line does.
+pub spec data Step { context: Context, face: Face? = none }
+
+pub spec fn after_line(context: Context, line: [u8]) -> Step fails Meaningless {
+  text = line.trim()
+  is_list = context.continued.size > 0 or keyword(text) is "v" | "vn" | "vt" | "f" | "l" | "p"
+  if is_list and text.last() == '\\' and not text.has('#') {
+    continued = context.continued + text[..text.size - 1] + [' ']
+    return Step { context: Context { ..context, continued } }
+  }
+
+  after_statement(Context { ..context, continued: [] }, context.continued + text)
+}
+
+pub spec fn after_statement(context: Context, statement: [u8]) -> Step fails Meaningless {
+  rest = statement[keyword(statement).size..]
+  words = rest.cut('#').0.word_list()
+  var next = context
+  match keyword(statement) {
+    "v" => next.positions += [xyz(words)]
+    "vn" => next.normals += [xyz(words)]
+    "vt" => next.uvs += [uv(words)]
+    "usemtl" => next.material = rest.trim()
+    "f" => return Step { context, face: face(context, words) }
+    else => {}
+  }
+
+  Step { context: next }
+}
+
+pub spec fn keyword(statement: [u8]) -> [u8] {
+  statement[..statement.find_where(byte => byte is ' ' | '\t' | '#') else statement.size]
+}
+
+// A face has a corner for each word, in order, and the material that was last named.
+pub spec fn face(context: Context, words: [List<u8>]) -> Face fails Meaningless {
+  if words.size < 3 or not (every word in words { corner(context, word) succeeds }) {
+    fail Meaningless {}
+  }
+
+  corners = words.map(word => corner(context, word))
+  material = MaterialName.of(context.material) else fail Meaningless {}
+  Face { surface: Surface { material, layout: corners[0].layout() }, corners }
+}
+
+// A corner is v, v/vt, v//vn or v/vt/vn.
+pub spec fn corner(context: Context, word: [u8]) -> Vertex fails Meaningless {
+  opaque
+
+  (v, others) = word.cut('/')
+  (vt, last) = (others else []).cut('/')
+  vn = last else []
+  Vertex {
+    position: context.positions[index(v, context.positions.size)],
+    normal: if vn.size == 0 { none } else { context.normals[index(vn, context.normals.size)] },
+    uv: if vt.size == 0 { none } else { context.uvs[index(vt, context.uvs.size)] },
+  }
+}
+
+// The first item is 1, and the latest is -1.
+pub spec fn index(digits: [u8], count: Int) -> Int fails Meaningless {
+  claim if succeeds { 0 <= result < count }
+
+  reference = parsed_int(digits) else fail Meaningless {}
+  if 1 <= reference <= count { return reference - 1 }
+  if 1 <= -reference <= count { return count + reference }
+  fail Meaningless {}
+}
+
+pub spec fn xyz(words: [List<u8>]) -> Xyz fails Meaningless {
+  Xyz { x: number(words, 0), y: number(words, 1), z: number(words, 2) }
+}
+
+pub spec fn uv(words: [List<u8>]) -> Uv fails Meaningless {
+  Uv {
+    u: number(words, 0),
+    v: if words.size > 1 { number(words, 1) } else { Coordinate { bits: 0 } },
+  }
+}
+
+pub spec fn number(words: [List<u8>], at: Int) -> Coordinate fails Meaningless {
+  word = words.get(at) else fail Meaningless {}
+  Coordinate.parse(word) else fail Meaningless {}
+}
+
+// A face is cut from its first corner, and each triangle has its corners in the face's order.
+pub spec fn Face.triangles(self) -> [Triangle] {
+  range_list(2, max(@corners.size, 2))
+    .map(i => Triangle { a: @corners[0], b: @corners[i - 1], c: @corners[i] })
+}
