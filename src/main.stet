@@ -5,8 +5,9 @@ import system
 import ./bounds
 import ./decoder
 import ./encoder
-import ./mesh { Mesh }
+import ./mesh { Mesh, Surface, drawn }
 import ./obj
+import ./obj_spec { Model, model_of }
 import ./packer { Packer }
 import ./parts { IndexWidth }
 import ./reports
@@ -31,10 +32,38 @@ PackOptions is cli.Cli { out as "-o --out FILE" }
 // Each case holds the message for the user.
 type Failure = bad_input(Text) | bad_command(Text)
 
-fn read_model(model: cli.File, width: IndexWidth) -> Packer {
+// Rule 1: each group draws just the triangles of the model's faces on its surface, in order and
+// corner for corner, and each surface that has any has one group.
+spec fn draws(mesh: Mesh, model: Model) -> Bool {
+  (every group in mesh.groups { drawn(group.parts) == model.triangles(group.surface) })
+    and every surface: Surface {
+      model.triangles(surface) == [] or mesh.groups.count(group => group.surface == surface) == 1
+    }
+}
+
+type Lines = ProofOnly<List<List<u8>>>
+
+fn with_line(lines: Lines, line: [u8]) -> Lines { proof_only(lines + [line]) }
+
+// A mesh, and the lines that it was made from.
+type Packed { mesh: Mesh, lines: Lines }
+  // The lines don't end in the middle of a statement, and the mesh draws their faces.
+  claim model_of(@lines) returns model and model.context.continued == [] and draws(@mesh, model)
+
+fn read_model(model: cli.File, width: IndexWidth) -> Packed {
+  claim if succeeds { result.mesh.width == width }
+
   var reader = obj.Reader.new(), packer = Packer.new(width)
+  var lines: Lines = proof_only([])
   {
     io.reader(model.path()).each_line(line => {
+      invariant packer.width == width
+      invariant model_of(lines) returns so_far
+        and reader.context() == so_far.context
+        and every surface: Surface { packer.triangles(surface) == so_far.triangles(surface) }
+
+      proof obj_spec.one_more_line(lines, line)
+      lines = with_line(lines, line)
       reader.read_line(line, (surface, triangles) => packer.add(surface, triangles))
     })
 
@@ -48,22 +77,26 @@ fn read_model(model: cli.File, width: IndexWidth) -> Packer {
     io.print_error("meshpack: {model.text()}: warning: left out {skipped}")
   }
 
-  packer
+  if packer.is_empty() {
+    fail Failure.bad_input("{model.text()}: the model has no faces")
+  }
+
+  Packed { mesh: packer.finish(), lines }
 }
 
 fn pack(model: cli.File, out: Path, width: IndexWidth) {
   // The output isn't touched until the whole model has been read, or if it is the model.
   claim before io.save_or_print(_, _) { read_model returned _ and io.is_same_file returned false }
 
-  if io.is_same_file(model.path(), out) { fail Failure.bad_command("--out is the model itself") }
-
-  packer = read_model(model, width)
-  if packer.is_empty() {
-    fail Failure.bad_input("{model.text()}: the model has no faces")
+  // What's encoded is the mesh that was read.
+  claim before encoder.encode(mesh) {
+    any read_model(_, _) returned packed { packed.mesh == mesh }
   }
 
-  mesh = packer.finish()
-  io.save_or_print(out, add => add(encoder.encode(mesh)))
+  if io.is_same_file(model.path(), out) { fail Failure.bad_command("--out is the model itself") }
+
+  packed = read_model(model, width)
+  io.save_or_print(out, add => add(encoder.encode(packed.mesh)))
 }
 
 fn read_mesh(file: cli.File) -> Mesh {

@@ -21,6 +21,8 @@ pub spec data Context {
 pub spec data Step { context: Context, face: Face? = none }
 
 pub spec fn after_line(context: Context, line: [u8]) -> Step fails Meaningless {
+  opaque
+
   text = line.trim()
   is_list = context.continued.size > 0 or keyword(text) is "v" | "vn" | "vt" | "f" | "l" | "p"
   if is_list and text.last() == '\\' and not text.has('#') {
@@ -58,7 +60,7 @@ pub spec fn face(context: Context, words: [List<u8>]) -> Face fails Meaningless 
   }
 
   corners = words.map(word => corner(context, word))
-  material = MaterialName.of(context.material) else fail Meaningless {}
+  material = MaterialName.of(in_memory(context.material)) else fail Meaningless {}
   Face { surface: Surface { material, layout: corners[0].layout() }, corners }
 }
 
@@ -99,11 +101,53 @@ pub spec fn uv(words: [List<u8>]) -> Uv fails Meaningless {
 
 pub spec fn number(words: [List<u8>], at: Int) -> Coordinate fails Meaningless {
   word = words.get(at) else fail Meaningless {}
-  Coordinate.parse(word) else fail Meaningless {}
+  Coordinate.parse(in_memory(word)) else fail Meaningless {}
+}
+
+// A proof's lists have no limit, but those that are passed to code do.
+spec fn in_memory(bytes: [u8]) -> [u8] fails Meaningless {
+  if bytes.size > Size.max_items() { fail Meaningless {} } else { bytes }
 }
 
 // A face is cut from its first corner, and each triangle has its corners in the face's order.
 pub spec fn Face.triangles(self) -> [Triangle] {
+  opaque
+
   range_list(2, max(@corners.size, 2))
     .map(i => Triangle { a: @corners[0], b: @corners[i - 1], c: @corners[i] })
+}
+
+// What some lines add up to.
+pub spec data Model { context: Context = Context {}, faces: List<Face> = [] }
+
+pub spec fn model_of(lines: [List<u8>]) -> Model fails Meaningless {
+  last = lines.last() else return Model {}
+  earlier = model_of(lines[..lines.size - 1])
+  step = after_line(earlier.context, last)
+  Model {
+    context: step.context,
+    faces: if step.face is some(found) { earlier.faces + [found] } else { earlier.faces },
+  }
+}
+
+// The triangles of all the faces on a surface, in the model's order.
+pub spec fn Model.triangles(self, surface: Surface) -> [Triangle] {
+  @faces.flat_map(each => if each.surface == surface { each.triangles() } else { [] })
+}
+
+// One more line adds the triangles of its face, if it has one, to that face's surface and no other.
+pub proof fn one_more_line(lines: [List<u8>], line: [u8]) {
+  claim if model_of(lines) returns earlier and after_line(earlier.context, line) returns step {
+    model_of(lines + [line]) returns later
+      and later.context == step.context
+      and every surface: Surface {
+        later.triangles(surface)
+          == earlier.triangles(surface)
+            + if step.face is some(found) and found.surface == surface {
+              found.triangles()
+            } else {
+              []
+            }
+      }
+  }
 }
