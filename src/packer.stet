@@ -9,11 +9,14 @@ type Splitter { full: List<Part> = [], open: Builder = Builder.new() }
 spec fn Splitter.triangles(self) -> [Triangle] { drawn(@full) + @open.part.drawn() }
 
 spec fn Splitter.is_sound(self, surface: Surface, width: IndexWidth) -> Bool {
-  fits(@open.part, surface.layout, width) and every part in @full {
-    fits(part, surface.layout, width)
-      and are_distinct(part.vertices)
-      and not part.indices.is_empty()
-  }
+  fits(@open.part, surface.layout, width)
+    and @open.part.uses_every_vertex()
+    and every part in @full {
+      fits(part, surface.layout, width)
+        and are_distinct(part.vertices)
+        and part.uses_every_vertex()
+        and not part.indices.is_empty()
+    }
 }
 
 fn Splitter.add(edit self, triangle: Triangle, width: IndexWidth) {
@@ -99,6 +102,11 @@ pub fn Packer.finish(take self) -> Mesh {
   // Within a part, corners that match were merged.
   claim every group in result.groups {
     every part in group.parts { are_distinct(part.vertices) }
+  }
+
+  // No vertex is stored that isn't drawn, so none can widen the bounds for nothing.
+  claim every group in result.groups {
+    every part in group.parts { part.uses_every_vertex() }
   }
 
   width = @width

@@ -52,6 +52,13 @@ pub spec fn are_distinct(vertices: [Vertex]) -> Bool {
   }
 }
 
+// Whether each vertex is a corner of some triangle.
+pub spec fn Part.uses_every_vertex(self) -> Bool {
+  every index in 0..@vertices.size {
+    any each in @indices { each.a == index or each.b == index or each.c == index }
+  }
+}
+
 // A part that's still being filled.
 pub type Builder { pub readonly part: Part = Part {}, index_of: Map<Vertex, u32> = Map() }
   claim every known, index in @index_of {
@@ -85,6 +92,8 @@ pub fn Builder.add(edit self, triangle: Triangle) {
   claim every each in @part.vertices {
     (old @part.vertices).has(each) or each == triangle.a or each == triangle.b or each == triangle.c
   }
+
+  claim if (old self).part.uses_every_vertex() { @part.uses_every_vertex() }
 
   a = @intern(triangle.a)
   b = @intern(triangle.b)
