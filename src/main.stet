@@ -86,7 +86,9 @@ fn read_model(model: cli.File, width: IndexWidth) -> Packed {
 
 fn pack(model: cli.File, out: Path, width: IndexWidth) {
   // The output isn't touched until the whole model has been read, or if it is the model.
-  claim before io.save_or_print(_, _) { read_model returned _ and io.is_same_file returned false }
+  claim before io.save_or_print(path, _) {
+    path == out and read_model returned _ and io.is_same_file(model.path(), out) returned false
+  }
 
   // What's encoded is the mesh that was read.
   claim before encoder.encode(mesh) {

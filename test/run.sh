@@ -28,6 +28,13 @@ cat square.obj | "$PROGRAM" pack /dev/stdin -o /dev/stdout | cmp - square.mesh
 ln -s square.obj link
 expect_exit 2 "$PROGRAM" pack square.obj -o link
 expect_text err 'the model itself'
+ln square.obj hard
+cp square.obj original.obj
+for route in 'square.obj -o hard' '/dev/stdin -o square.obj < square.obj' 'square.obj -o /dev/stdout >> square.obj'; do
+  expect_exit 2 sh -c "\"\$PROGRAM\" pack $route"
+  expect_text err 'the model itself'
+  cmp square.obj original.obj
+done
 
 expect_exit 2 "$PROGRAM" pack missing -o square.mesh
 expect_text err 'no such file or folder'
