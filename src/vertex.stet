@@ -64,3 +64,25 @@ test "there's one zero, and no infinity or NaN" {
   expect Coordinate.from_float(F32.min_value()) is not none
   expect Coordinate.from_float(each(F32.infinity(), -F32.infinity(), F32.nan())) is none
 }
+
+test "a coordinate's bits are those of any finite float but negative zero" {
+  sign = each(u32(0), 0x8000_0000)
+  fraction = each(u32(0), 1, 0x40_0000, 0x7f_ffff)
+  for exponent in 0..256 {
+    bits = sign | (u32(exponent) << 23) | fraction
+    expect is_coordinate(bits) == (F32.from_bits(bits).is_finite() and bits != 0x8000_0000)
+  }
+}
+
+test "a number is rounded once, to the nearest 32-bit float" {
+  expect Coordinate.parse("0.1")?.bits == 0x3dcc_cccd
+  expect Coordinate.parse("16777217")?.bits == 0x4b80_0000  // A tie goes to the even neighbor.
+
+  // This is just above that tie, by less than a 64-bit float can hold.
+  expect Coordinate.parse("16777217.000000000001")?.bits == 0x4b80_0001
+
+  expect Coordinate.parse("-1e-45")?.bits == 0x8000_0001
+  expect Coordinate.parse(each("-0", "1e-50", "-1e-50"))?.bits == 0
+  expect Coordinate.parse("3.4028235e38")?.bits == 0x7f7f_ffff
+  expect Coordinate.parse(each("3.4028236e38", "-3.4028236e38", "inf", "nan", "", "1x")) is none
+}
