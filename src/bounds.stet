@@ -49,21 +49,14 @@ pub fn of(mesh: Mesh) -> Bounds {
   first = mesh.groups[0].parts[0].vertices[0].position
   var found = Bounds { low: first, high: first }
   for g, group in mesh.groups {
-    invariant touches(found.low, mesh) and touches(found.high, mesh)
     invariant every done in mesh.groups[..g] { found.holds_group(done) }
 
     for p, part in group.parts {
-      invariant touches(found.low, mesh) and touches(found.high, mesh)
-      invariant every done in mesh.groups[..g] { found.holds_group(done) }
-      invariant every done in group.parts[..p] { found.holds_part(done) }
-
       for v, each in part.vertices {
-        invariant touches(found.low, mesh) and touches(found.high, mesh)
         invariant every done in mesh.groups[..g] { found.holds_group(done) }
         invariant every done in group.parts[..p] { found.holds_part(done) }
         invariant every done in part.vertices[..v] { found.holds(done.position) }
 
-        prove touches(each.position, mesh)
         found = widened(found, each.position)
       }
     }

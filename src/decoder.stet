@@ -5,11 +5,11 @@ import crc
 import ./encoder
 import ./file_format { alignment }
 import ./format_spec {
-  body_bytes, file_bytes, file_header, group_bytes, group_header, groups_bytes, index_buffer,
-  index_bytes, padded, padding, part_bytes, parts_bytes, triangle_bytes, u32_bytes, u64_bytes,
-  uv_bytes, vertex_buffer, vertex_bytes, xyz_bytes,
+  file_bytes, group_bytes, group_header, groups_bytes, index_buffer, index_bytes, padded, padding,
+  part_bytes, parts_bytes, triangle_bytes, u32_bytes, u64_bytes, vertex_buffer, vertex_bytes,
+  xyz_bytes,
 }
-import ./mesh { Group, MaterialName, Mesh, Surface, all_fit, are_in_order, fits }
+import ./mesh { Group, MaterialName, Mesh, Surface, are_in_order, fits }
 import ./parts { IndexWidth, Indices, Part }
 import ./vertex { Coordinate, Layout, Uv, Vertex, Xyz }
 
@@ -114,7 +114,6 @@ fn Input.groups(edit self, count: u64, width: IndexWidth) -> List<Group> {
 
   var groups = List<Group>()
   for done in 0..count {
-    invariant are_groups(groups, done, width) and @is_aligned()
     invariant @has_read(groups_bytes(groups, width), old self)
     invariant every written: List<Group> {
       if are_groups(written, count, width) and (old self).is_at(groups_bytes(written, width)) {
@@ -206,7 +205,6 @@ fn Input.parts(edit self, count: u64, layout: Layout, width: IndexWidth) -> List
 
   var parts = List<Part>()
   for done in 0..count {
-    invariant are_parts(parts, done, layout, width) and @is_aligned()
     invariant @has_read(parts_bytes(parts, width), old self)
     invariant every written: List<Part> {
       if are_parts(written, count, layout, width)
@@ -278,7 +276,6 @@ fn Input.vertex_buffer(edit self, count: u64, layout: Layout) -> List<Vertex> {
   // A count is never trusted to size a list. Reading stops at the end of the file.
   var vertices = List<Vertex>()
   for done in 0..count {
-    invariant are_vertices(vertices, done, layout)
     invariant @has_read(vertex_buffer(vertices), old self)
     invariant every written: List<Vertex> {
       if are_vertices(written, count, layout) and (old self).is_at(vertex_buffer(written)) {
@@ -359,7 +356,6 @@ fn Input.index_buffer(edit self, count: u64, width: IndexWidth) -> List<Indices>
 
   var indices = List<Indices>()
   for done in 0..count {
-    invariant are_triangles(indices, done, width)
     invariant @has_read(index_buffer(indices, width), old self)
     invariant every written: List<Indices> {
       if are_triangles(written, count, width) and (old self).is_at(index_buffer(written, width)) {
@@ -372,6 +368,7 @@ fn Input.index_buffer(edit self, count: u64, width: IndexWidth) -> List<Indices>
         @is_at(triangle_bytes(written[done], width))
       }
     } by {
+      // The reason is the same as for the other lists.
       item_follows(old self, written, done, each => triangle_bytes(each, width))
     }
 
