@@ -24,23 +24,52 @@ command line, or a file that can't be read or written.
 A 425 MB model of 5 million triangles packs in about 2.5 seconds and 320 MB of memory.
 
 ## What's proved
+The proofs are against two descriptions that aren't part of the built program.
+[src/obj_spec.stet](src/obj_spec.stet) says what a model's lines mean, and
+[src/format_spec.stet](src/format_spec.stet) says what a mesh's file holds.
+
+From the model to the mesh:
+- If a model is accepted, its mesh draws the triangles of every face exactly once and nothing else,
+  under the material that was last named, with the corners that the face names, in the same order.
+  So corners merge only if all their attributes match.
 - A face of n corners is cut into n − 2 triangles, which keep each of its sides and its winding.
-- The packed mesh draws every triangle that the packer was given exactly once, under its material,
-  with the same corners in the same order. So corners merge only if all their attributes match.
-- No part that the packer makes has the same vertex twice.
-- In every mesh, whether it was just packed or read from a file, no index reaches beyond its own
-  part's vertices, and no part has more vertices than its index width allows.
-- Every index fits the width that it's written in, and every buffer is written at a multiple of 16.
-- No file can crash the decoder, short of running out of memory. It accepts none whose checksum is wrong.
-- No vertex lies outside the bounds, when coordinates are compared by an integer rank. That ranks
-  compare as the numbers do is only tested.
+- No part that the packer makes has the same vertex twice, or a vertex that no triangle uses.
+
+In every mesh, whether it was just packed or read from a file:
+- No index reaches beyond its own part's vertices, and no part has more vertices than its index
+  width allows. That limit is all that the width can number, less the "restart" index.
+- There's a group, no group or part is empty, and the groups are in order with no repeats.
+- The bounds can be found without a crash. No vertex lies outside them, and each side touches one,
+  when coordinates are compared by an integer rank.
+
+From the mesh to the file, and back:
+- The encoder's bytes are just those that the format gives for the mesh. Every index fits the width
+  that it's written in, and every buffer starts at a multiple of 16.
+- Those bytes are always accepted, and read back as the same mesh.
+- The decoder accepts nothing else: only the exact file of a valid mesh, checksum included. No file
+  can crash it, short of running out of memory. Damage that leaves another valid file with a
+  matching CRC-32 can't be noticed.
+- `pack` doesn't start to write until it has read the whole model, and has been told by the system
+  that the output is another file.
 
 ## What's only tested
-- Reading OBJ text, and handing each face's triangles and material to the packer.
-- Refusing a face that would have a triangle turned over.
-- That the file's bytes follow FORMAT.md and read back as the same mesh, and that `validate` finds
-  each kind of fault. test/model.py checks large models with a reader of its own.
-- That a part is divided only when the next triangle doesn't fit, and that the bounds are tight.
-- That packing what `print` writes gives the same file again.
-- That a pack never overwrites its model, and leaves the old output or the whole new one after a
-  mistake, a crash or a power cut.
+- That those two descriptions agree with NOTES.md and FORMAT.md. test/model.py checks large models
+  with a reader of its own.
+- The helpers that the descriptions and claims share with the code: turning a number's text into a
+  32-bit float, which floats and material names are allowed, and the order of groups. Also that
+  ranks compare as the numbers do.
+- The two ends of `pack`: that the model's file reaches the reader as its lines, and that the
+  encoder's bytes reach the output.
+- Which models are accepted, and the message for each mistake in a model or fault in a file.
+- Refusing a face that would have a triangle turned over. The proofs keep each triangle's corners in
+  order, but say nothing of geometry. The allowances for slivers and for rounding are tested just
+  inside and just outside their limits.
+- That a part is divided only when the next triangle doesn't fit. The largest part that a test
+  packs has 1.1 million vertices, so the 32-bit limit itself is tried only on the decoder.
+- What `validate`, `bounds` and `print` write, and that packing what `print` writes gives the same
+  file again.
+- That a pack recognizes its model under another name, and leaves the old output or the whole new
+  one after a mistake, a crash or a power cut.
+
+One rule is checked on every call: the packer stops the program if it's given a triangle whose
+corners don't have its group's attributes. The reader refuses such a face first, which is tested.
