@@ -51,6 +51,54 @@ test "a pack that's refused leaves the files as they were" with scenarios {
   })
 }
 
+// A square of a height map, with two opposite corners raised.
+fn saddle(height: Str) -> Text {
+  "v 0 0 0\nv 1 0 {height}\nv 1 1 0\nv 0 1 {height}\nf 1 2 3 4\n"
+}
+
+test "a sharply bent face is packed, with its corners in order" with scenarios {
+  height = each("1", "2.7")
+  with_tool(() => {
+    write_file("in", saddle(height))
+    expect run_command("pack in -o out") == CommandResult {}
+    expect run_command("print out") == CommandResult {
+      stdout: """
+        # 1 part, 4 vertices, 2 triangles, 16-bit indices
+
+        o part_1
+        v 0 0 0
+        v 1 0 {height}
+        v 1 1 0
+        v 0 1 {height}
+        f 1 2 3
+        f 1 3 4
+
+        """,
+    }
+  })
+}
+
+test "bent faces of two materials are packed" with scenarios {
+  positions = "v 0 0 0\nv 0 1.5 1\nv 1 0 1\nv 1 1 0\nv 2 0 1\nv 2 1 0\n"
+  with_tool(() => {
+    write_file("in", positions + "usemtl rock\nf 1 2 3 4\nusemtl grass\nf 4 3 5 6\n")
+    expect run_command("pack in -o out") == CommandResult {}
+    expect run_command("validate out")
+      == CommandResult { stdout: "valid: 2 parts, 8 vertices, 4 triangles, 16-bit indices\n" }
+  })
+}
+
+test "a bent face with no clear direction, or a triangle against it, is refused" with scenarios {
+  bow_tie = "v 0 0 0\nv 1 0 0\nv 0 1 0\nv 1 1 0.1\nf 1 2 3 4\n"
+  dart = "v 0 0 0\nv 2 1 0.5\nv 4 0 0\nv 2 3 0\nf 1 2 3 4\n"
+  model = each(saddle("2.75"), bow_tie, dart)
+  with_tool(() => {
+    write_file("in", model)
+    expect run_command("pack in -o out")
+      == failed(1, "in:5: this face isn't convex, and cutting it would turn a triangle over")
+  })
+}
+
 test "whatever fails, the output is the old file or the new one" with scenarios {
   with_tool(() => check_all_or_nothing("pack crate.obj -o out"))
 }
