@@ -1,3 +1,4 @@
+import arrays
 import math { tau }
 import ./samples { numbered, triangle, xyz }
 
@@ -126,4 +127,59 @@ test "a face folds just if its triangles wind both ways" (corners: GridFace, til
 
   points = corners.map(((x, y)) => vec3(F64(x), F64(y), F64(x * tilt.0 + y * tilt.1) / 16.0))
   expect folds(points) == (turns.any(turn => turn > 0) and turns.any(turn => turn < 0))
+}
+
+// In 64ths of a square's side, so one corner may be two sides above another.
+type Height = Int where 0 <= it <= 128
+
+test "a square of rough terrain never folds, whichever corner is first and whichever way is up" (
+  heights: [Height; 4],
+  place: (i16, i16, i16),
+  first: u8,
+) {
+  square = [(0, 0), (1, 0), (1, 1), (0, 1)]
+  step = each(1, -1)
+  up = each(0..3)
+  expect not folds(List.filled_by(4, i => {
+    corner = (first + step * i).floor_mod(4)
+    (x, y) = square[corner]
+    at = [F64(x + place.0), F64(y + place.1), F64(heights[corner]) / 64.0 + F64(place.2)]
+    vec3(at[up], at[(up + 1) % 3], at[(up + 2) % 3])
+  }))
+}
+
+// A model of README.md's rule for bent faces, in exact integers. In a cube this small, neither the
+// allowance for slivers nor the one for rounding excuses any triangle.
+type CubeLine = Int where 0 <= it <= 2
+type CubeFace = List<[CubeLine; 3]> where 4 <= it.size <= 6
+type Exact = [Int; 3]
+
+fn exact_normals(corners: CubeFace) -> List<Exact> {
+  spokes = corners.map(at => [at[0] - corners[0][0], at[1] - corners[0][1], at[2] - corners[0][2]])
+  List.filled_by(corners.size - 2, i => {
+    (u, v) = (spokes[i + 1], spokes[i + 2])
+    [u[1] * v[2] - u[2] * v[1], u[2] * v[0] - u[0] * v[2], u[0] * v[1] - u[1] * v[0]]
+  })
+}
+
+fn exact_dot(u: Exact, v: Exact) -> Int { u[0] * v[0] + u[1] * v[1] + u[2] * v[2] }
+
+// In units of 2^-24, rounded down, so that a sum of lengths is never too high.
+fn fixed_length(v: Exact) -> Int { (exact_dot(v, v) << 48).isqrt() }
+
+fn is_accepted(corners: CubeFace) -> Bool {
+  normals = exact_normals(corners)
+  largest = normals.max_by(normal => exact_dot(normal, normal)) else panic("it isn't empty")
+  sum = List.filled_by(3, axis => normals.sum(normal => normal[axis]))
+  direction = [sum[0], sum[1], sum[2]]
+  is_clear = fixed_length(arrays.map(direction, part => 4 * part)) >= normals.sum(fixed_length)
+  (is_clear and normals.all(normal => exact_dot(normal, direction) >= 0))
+    or normals.all(normal => exact_dot(normal, largest) >= 0)
+}
+
+test "a bent face folds just if the rule refuses it" (faces: List<CubeFace>) {
+  for corners in faces {
+    points = corners.map(at => vec3(F64(at[0]), F64(at[1]), F64(at[2])))
+    expect folds(points) == not is_accepted(corners)
+  }
 }

@@ -110,6 +110,13 @@ def terrain():
         yield "grass", [(each, (0, 0, 1), (each[0] / 512, each[1] / 512)) for each in square(x, y)]
 
 
+# A height map in which many squares are sharply bent, though all their triangles face up.
+def rough_terrain(rng):
+    heights = {place: rng.randrange(129) / 64 for place in itertools.product(range(257), repeat=2)}
+    for place in itertools.product(range(256), repeat=2):
+        yield "rock", [((x, y, heights[x, y]), (), ()) for x, y, _ in square(*place)]
+
+
 # A strip with more corners than 20 bits can number stays in one part with 32-bit indices. Its
 # corners are all different, so the buffers are known exactly.
 def check_long_strip(count):
@@ -127,4 +134,5 @@ def check_long_strip(count):
 
 check(list(patchwork(random.Random(1))), [8, 16, 32])
 check(list(terrain()), [16, 32])
+check(list(rough_terrain(random.Random(1))), [16])
 check_long_strip(1_100_000)
