@@ -1,12 +1,7 @@
 # Notes
 
 ## Open questions
-- **Which text format?** The spec doesn't name one. It describes Wavefront OBJ, so that's what is read.
-- **What about a face that isn't convex?** A face is cut into a fan from its first corner. If that
-  would turn a triangle over, the model is refused. Any other face is accepted, convex or not.
-  Slivers that come from rounding don't count, up to 0.1% of the face's area beyond what 32-bit
-  floats explain, which is taken to be an error in each coordinate of 2^-23 of its size. Should
-  concave faces be cut some other way instead?
+None.
 
 ## Rules that must always hold
 1. Every triangle appears exactly once, with its material and facing direction unchanged.
@@ -29,6 +24,10 @@
 - A material's name is the rest of its line, byte for byte, even if that has a `#`. Faces before any
   `usemtl`, or after one with no name, have no material.
 - Lines end with LF or CR LF. A backslash continues only `v`, `vt`, `vn`, `f`, `l` and `p`.
+- A face is accepted or refused by README.md's limit on bent and concave faces. The triangles that
+  face backward may add up to 0.1% of the face's area, as seen along the direction that they're
+  compared with. That's beyond what 32-bit floats explain, which is taken to be an error in each
+  coordinate of 2^-23 of its size. If two triangles are the largest, the earlier one counts.
 - Repeated triangles and those with no area are kept. Positions that no face uses are dropped, and
   don't count toward the bounds. A model with no faces is refused.
 - Faces of one material that have different attributes go in separate parts.

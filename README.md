@@ -23,6 +23,22 @@ command line, or a file that can't be read or written.
 
 A 425 MB model of 5 million triangles packs in about 2.5 seconds and 320 MB of memory.
 
+## Bent and concave faces
+A face is cut into triangles from its first corner, and needn't be flat. Add up the normals of its
+triangles, each as long as its triangle's area. That sum is the face's direction. The face is
+accepted if both of these hold:
+- No triangle faces against that direction.
+- The sum's length is at least a quarter of the triangles' total area. Below that, as in a slightly
+  bent bow tie, the face has no clear direction.
+
+A face is also accepted if none of its triangles faces against the largest of them. Either way,
+slivers and rounding don't count, within the allowances in [NOTES.md](NOTES.md). Any other face
+stops the pack, and its line is named. That includes a flat concave face whose cut would turn a
+triangle over.
+
+So a square of a height map is accepted if its corners' heights differ by at most twice its side. A
+steeper one may be refused even though its triangles face up. Give such a face as two triangles.
+
 ## What's proved
 The proofs are against two descriptions that aren't part of the built program.
 [src/obj_spec.stet](src/obj_spec.stet) says what a model's lines mean, and
@@ -61,9 +77,9 @@ From the mesh to the file, and back:
 - The two ends of `pack`: that the model's file reaches the reader as its lines, and that the
   encoder's bytes reach the output.
 - Which models are accepted, and the message for each mistake in a model or fault in a file.
-- Refusing a face that would have a triangle turned over. The proofs keep each triangle's corners in
-  order, but say nothing of geometry. The allowances for slivers and for rounding are tested just
-  inside and just outside their limits.
+- Which bent and concave faces are refused. The proofs keep each triangle's corners in order, but say
+  nothing of geometry. Small faces are compared with a model in integers. The quarter, and the
+  allowances for slivers and for rounding, are tested just inside and just outside their limits.
 - That a part is divided only when the next triangle doesn't fit. The largest part that a test
   packs has 1.1 million vertices, so the 32-bit limit itself is tried only on the decoder.
 - What `validate`, `bounds` and `print` write, and that packing what `print` writes gives the same

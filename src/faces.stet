@@ -30,12 +30,39 @@ pub fn fan(corners: [Vertex]) -> List<Triangle> {
 // leaves a sliver that faces backward, which is allowed up to this share of the face's area.
 const sliver_share = 0.001
 
-// Whether some of a fan's triangles face against its largest. That never happens to a convex face.
+// A face has a clear direction if its normals add up to at least this share of their lengths. It's
+// a hair under a quarter, so that rounded square roots can't refuse a face that's just on the
+// limit.
+const clear_share = 0.25 - 1e-12
+
+// Whether a fan has a triangle that's turned over. That never happens to a flat, convex face.
+// A bent face has no one plane, so it's enough that its triangles agree with the largest of them,
+// or with the face's direction. Each of those accepts some faces that the other doesn't.
 pub fn is_folded(triangles: [Triangle]) -> Bool {
   if triangles.size < 2 { return false }
 
   largest = triangles.max_by(each => normal_of(each).length_squared()) else panic("it isn't empty")
-  front = normal_of(largest).normalize() else return false  // A face with no area has no direction.
+  front = normal_of(largest).normalize() else return false  // With no area, nothing can turn over.
+  if not faces_against(triangles, front) { return false }
+
+  direction = clear_direction(triangles) else return true
+  faces_against(triangles, direction)
+}
+
+// The direction of the sum of the triangles' normals, or none if they mostly cancel out.
+fn clear_direction(triangles: [Triangle]) -> Vec3<F64>? {
+  var sum = vec3(0.0, 0.0, 0.0), total_length = 0.0
+  for each in triangles {
+    normal = normal_of(each)
+    sum += normal
+    total_length += normal.length()
+  }
+
+  if sum.length() >= clear_share * total_length { sum.normalize() } else { none }
+}
+
+// Whether the triangles face against a unit vector by more than slivers and rounding explain.
+fn faces_against(triangles: [Triangle], front: Vec3<F64>) -> Bool {
   var area = 0.0, backward_area = 0.0
   for each in triangles {
     facing = normal_of(each).dot(front)
