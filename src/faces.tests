@@ -183,3 +183,61 @@ test "a bent face folds just if the rule refuses it" (faces: List<CubeFace>) {
     expect folds(points) == not is_accepted(corners)
   }
 }
+
+fn bent(points: [(Int, Int, Int)]) -> List<Vec3<F64>> {
+  points.map(((x, y, z)) => vec3(F64(x), F64(y), F64(z)))
+}
+
+test "a face needn't agree with its largest triangle, if it agrees with its direction" {
+  expect not folds(bent([(0, 0, 18), (64, 0, 0), (64, 64, 115), (0, 64, 0)]))
+  expect not folds(bent([(0, 0, 0), (1, 0, 0), (0, 1, 0), (1, 0, 1)]))
+}
+
+test "a face that agrees with its largest triangle needn't meet the rule for its direction" {
+  // The normals are (4, 0, 0), (0, 2, 0) and (0, -1, 0), and the last faces against their sum.
+  expect not folds(bent([(0, 0, 0), (0, 2, 1), (0, 0, 2), (1, 0, 1), (1, 0, 2)]))
+
+  // The pleats cancel out, and leave a sum that's a fifth of the area.
+  pleat = [(1, 0, 1), (0, 0, 2)]
+  expect not folds(bent([(0, 0, 0), (0, 2, 1), (0, 0, 2)] + pleat.repeat(4)))
+}
+
+test "a face's direction has to be a quarter as long as its area, at any scale" {
+  // The limit for this saddle is a height of the square root of 7.5, or 2.738613 sides.
+  scale = each(1e-30, 1.0, -1.0, 1e30)
+  height = each(273_861, 273_862)
+  saddle = bent([(0, 0, 0), (100_000, 0, height), (100_000, 100_000, 0), (0, 100_000, height)])
+  expect folds(saddle.map(corner => corner.scale(scale))) == (height == 273_862)
+}
+
+test "exactly a quarter is enough" {
+  // The normals' lengths are 15 and 17, and their sum's is 8.
+  expect not folds(bent([(0, 0, 0), (3, 3, 4), (0, 3, 4), (3, -2, 0)]))
+
+  // Here they're 6, 9, 9 and 6 times the square root of 2, which floats don't add up exactly.
+  expect not folds(bent([(0, 0, 0), (-3, -2, -2), (3, 0, 0), (0, -3, 3), (3, -3, 3)]))
+}
+
+// From above it's a dented square. Its second and fourth corners are raised by the length of a
+// side.
+fn dented_saddle(side: F64, depth: F64, low: F64 = 0.0) -> List<Vec3<F64>> {
+  square = dented_square(side, depth, low)
+  heights = [0.0, side / 2.0, side, 0.0, side]
+  List.filled_by(5, i => vec3(square[i].0, square[i].1, heights[i]))
+}
+
+test "a sharply bent face has the same allowances for slivers and for rounding" {
+  expect not folds(dented_saddle(1000.0, depth: 1.99))
+  expect folds(dented_saddle(1000.0, depth: 2.01))
+
+  low = each(8_388_608.0, -8_388_608.0)
+  expect not folds(dented_saddle(64.0, depth: 2.0, low))
+  expect folds(dented_saddle(64.0, depth: 3.0, low))
+}
+
+test "a sliver is allowed even if it's the face's largest triangle" {
+  // A half disk, with the middle of its straight side pushed in. 0.1% of its area is 0.00157.
+  arc = List.filled_by(4000, i => on_circle(i, 8000))
+  expect not folds(flat([(-1.0, 0.0), (0.0, 0.0015)] + arc))
+  expect folds(flat([(-1.0, 0.0), (0.0, 0.0016)] + arc))
+}
