@@ -1,4 +1,3 @@
-import arrays
 import math { tau }
 import ./samples { numbered, triangle, xyz }
 
@@ -152,9 +151,8 @@ test "a square of rough terrain never folds, whichever corner is first and which
 // allowance for slivers nor the one for rounding excuses any triangle.
 type CubeLine = Int where 0 <= it <= 2
 type CubeFace = List<[CubeLine; 3]> where 4 <= it.size <= 6
-type Exact = [Int; 3]
 
-fn exact_normals(corners: CubeFace) -> List<Exact> {
+fn exact_normals(corners: CubeFace) -> List<[Int; 3]> {
   spokes = corners.map(at => [at[0] - corners[0][0], at[1] - corners[0][1], at[2] - corners[0][2]])
   List.filled_by(corners.size - 2, i => {
     (u, v) = (spokes[i + 1], spokes[i + 2])
@@ -162,17 +160,17 @@ fn exact_normals(corners: CubeFace) -> List<Exact> {
   })
 }
 
-fn exact_dot(u: Exact, v: Exact) -> Int { u[0] * v[0] + u[1] * v[1] + u[2] * v[2] }
+fn exact_dot(u: [Int], v: [Int]) -> Int { u[0] * v[0] + u[1] * v[1] + u[2] * v[2] }
 
 // In units of 2^-24, rounded down, so that a sum of lengths is never too high.
-fn fixed_length(v: Exact) -> Int { (exact_dot(v, v) << 48).isqrt() }
+fn fixed_length(v: [Int]) -> Int { (exact_dot(v, v) << 48).isqrt() }
 
 fn is_accepted(corners: CubeFace) -> Bool {
   normals = exact_normals(corners)
   largest = normals.max_by(normal => exact_dot(normal, normal)) else panic("it isn't empty")
-  sum = List.filled_by(3, axis => normals.sum(normal => normal[axis]))
-  direction = [sum[0], sum[1], sum[2]]
-  is_clear = fixed_length(arrays.map(direction, part => 4 * part)) >= normals.sum(fixed_length)
+  direction = List.filled_by(3, axis => normals.sum(normal => normal[axis]))
+  is_clear =
+    fixed_length(direction.map(part => 4 * part)) >= normals.sum(normal => fixed_length(normal))
   (is_clear and normals.all(normal => exact_dot(normal, direction) >= 0))
     or normals.all(normal => exact_dot(normal, largest) >= 0)
 }
