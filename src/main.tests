@@ -51,6 +51,15 @@ test "a pack that's refused leaves the files as they were" with scenarios {
   })
 }
 
+test "an infinity or a NaN is refused as Visual C++ prints it, too" with scenarios {
+  line = each("v 0 0 1.#INF00", "vt -1.#IND00 -1.#IND00", "vn 0 0 1.#QNAN0")
+  with_tool(() => {
+    write_file("in", one_face + line)
+    expect run_command("pack in -o out")
+      == failed(1, "in:5: expected a number that fits a 32-bit float")
+  })
+}
+
 // A square of a height map, with two opposite corners raised.
 fn saddle(height: Str) -> Text {
   "v 0 0 0\nv 1 0 {height}\nv 1 1 0\nv 0 1 {height}\nf 1 2 3 4\n"
