@@ -79,6 +79,42 @@ test "each mistake is reported with its line" {
   expect mistake_in("f 1 2 3 \\") == :unfinished
 }
 
+// How exporters print what isn't a finite number. Visual C++ even rounds the letters, as if they
+// were digits.
+const non_numbers: List<Text> = [
+  "inf", "nan", "INF", "NaN", "Infinity", "∞", "nan(ind)", "nan(0x8000)", "NaNQ", "********",
+  "1.#INF", "1.#IND", "1.#QNAN", "1.#SNAN", "1.#INF00", "1.#QNAN0e+000", "1.#IO", "1.#J", "1.#R",
+  "1.$",
+]
+
+// Each list of numbers that a statement can have, including those that aren't stored.
+const number_lists: List<(Text, Size)> = [
+  ("v", 3),
+  ("v", 4),
+  ("v", 6),
+  ("vn", 3),
+  ("vt", 1),
+  ("vt", 2),
+  ("vt", 3),
+]
+
+test "a list of numbers is accepted just if all are finite, whatever comment follows" (
+  values: [i16; 6],
+  place: u8,
+) {
+  (keyword, count) = each(number_lists)
+  point = each("", ".", ".5", ".25e+003")
+  comment = each("", "#", "#a", "# A", " #INF", " # was 1.#INF")
+  numbers = values[..count].map(value => "{value}{point}")
+  expect mistake_in("{keyword} {numbers.join(" ")}{comment}") is none
+
+  for spelling in non_numbers {
+    var words = copy numbers
+    words[place % count] = if values[0] < 0 { "-{spelling}" } else { spelling }
+    expect mistake_in("{keyword} {words.join(" ")}{comment}") == :bad_number
+  }
+}
+
 test "a face that can't be cut without turning a triangle over is refused" {
   dart = "v 0 0 0\nv 2 1 0\nv 4 0 0\nv 2 3 0\n"
   expect read_all(dart + "f 1 2 3 4") fails Error { line: 5, mistake: :not_convex }
