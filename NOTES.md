@@ -20,6 +20,8 @@ None.
 - A position's weight or color and a texture coordinate's depth aren't stored. A missing v is 0.
 - Numbers are rounded to 32-bit floats before corners are compared, and -0 becomes 0. Normals aren't
   normalized. An infinity, a NaN or a number that's too large is refused.
+- A `#` starts a comment, but not between a decimal point and a capital letter. That's an infinity or
+  a NaN as Visual C++ prints it, such as `1.#INF` or `-1.#IND00`.
 - A corner can only name what's defined above it. All of a face's corners need the same attributes.
 - A material's name is the rest of its line, byte for byte, even if that has a `#`. Faces before any
   `usemtl`, or after one with no name, have no material.

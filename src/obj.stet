@@ -119,12 +119,11 @@ fn Reader.read_statement(edit self, statement: [u8]) -> List<Triangle>? {
 
   keyword = keyword_of(statement)
   rest = statement[keyword.size..]
-  arguments = rest.cut('#').0
   match keyword {
-    "v" => @positions.push(parse_position(arguments))
-    "vn" => @normals.push(parse_normal(arguments))
-    "vt" => @uvs.push(parse_uv(arguments))
-    "f" => return @read_face(arguments)
+    "v" => @positions.push(parse_position(numbers_in(rest)))
+    "vn" => @normals.push(parse_normal(numbers_in(rest)))
+    "vt" => @uvs.push(parse_uv(numbers_in(rest)))
+    "f" => return @read_face(rest.cut('#').0)
     // Here # doesn't start a comment, or "Material #1" and "Material #2" would become one.
     "usemtl" => @surface.material = MaterialName.of(rest.trim()) else fail Mistake.bad_material
     "l" | "p" => @skipped += 1
@@ -188,6 +187,16 @@ fn Reader.parse_corner(self, word: [u8]) -> Vertex {
 fn look_up<T: Copy>(items: [T], digits: [u8]) -> T? {
   reference = digits.to_int() else fail Mistake.bad_corner
   items.get(if reference < 0 { items.size + reference } else { reference - 1 })
+}
+
+// Returns what comes before any comment. Visual C++ used to print an infinity as 1.#INF and a NaN
+// as -1.#IND, among others, and those mustn't be read as a number and a comment.
+fn numbers_in(rest: [u8]) -> [u8] {
+  claim if succeeds { result == rest.cut('#').0 }
+
+  (numbers, comment) = rest.cut('#')
+  if numbers.ends_with(".") and comment?.first() is some('A'..='Z') { fail Mistake.bad_number }
+  numbers
 }
 
 // A weight or a color may follow, and isn't stored.
