@@ -60,6 +60,15 @@ test "an infinity or a NaN is refused as Visual C++ prints it, too" with scenari
   })
 }
 
+test "a backslash after a line or a point can't hide the next statement" with scenarios {
+  rest = each("l 1 2 \\\nf 3 2 1\n", "p 1 \\\nv 4 0 0\nv 5 0 0\nf 1 2 4\n")
+  with_tool(() => {
+    write_file("in", one_face + rest)
+    expect run_command("pack in -o out")
+      == failed(1, "in:6: a line or a point can only list vertices, by number")
+  })
+}
+
 // A square of a height map, with two opposite corners raised.
 fn saddle(height: Str) -> Text {
   "v 0 0 0\nv 1 0 {height}\nv 1 1 0\nv 0 1 {height}\nf 1 2 3 4\n"
