@@ -47,6 +47,34 @@ test "a backslash continues a list of numbers, but not a comment or a name" {
     == [triangle(1, 2, 3)]
 }
 
+// One of each statement that a backslash continues.
+const lists: List<Text> = [
+  "v 5 0 0",
+  "vt 0 1",
+  "vn 0 0 1",
+  "f -1/-1/-1 1/1/1 2/1/1",
+  "l 1/1 -1/-1",
+  "l 1//1 +2//1",
+  "p 1",
+]
+
+// Its last face shows the material, and the latest of each attribute.
+fn model_with(statements: Str) -> Text {
+  four_positions + "vt 1 1\nvn 1 1 1\n{statements}\nf -1/-1/-1 -1/-1/-1 -1/-1/-1"
+}
+
+test "a stray backslash is refused, or changes nothing" {
+  first = each(lists)
+  second = each(lists + ["usemtl 1", "usemtl", "g 1", "# note", ""])
+  wanted = read_all(model_with("{first}\n{second}"))
+  found = read_all(model_with("{first} \\\n{second}")) catch e {
+    expect e.line == 8
+    return
+  }
+
+  expect found == wanted
+}
+
 test "a material lasts until the next, and its name is the rest of the line" {
   model =
     four_positions + "f 1 2 3\nusemtl  Old  Oak #2 \nf 1 2 3\ng other\nf 1 2 3\nusemtl\nf 1 2 3"
