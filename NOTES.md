@@ -16,7 +16,8 @@ None.
 ## Other rules
 - `v`, `vt`, `vn`, `f` and `usemtl` are read. `o`, `g`, `s`, `mg`, `mtllib`, `maplib` and `usemap` are
   ignored, so no material file is opened and no normals are made up.
-- Lines and points (`l`, `p`) are left out with a warning. Any other statement is refused.
+- Lines and points (`l`, `p`) are left out with a warning. They may only hold digits, signs and
+  slashes, but what those name isn't checked. Any other statement is refused.
 - A position's weight or color and a texture coordinate's depth aren't stored. A missing v is 0.
 - Numbers are rounded to 32-bit floats before corners are compared, and -0 becomes 0. Normals aren't
   normalized. An infinity, a NaN or a number that's too large is refused.

@@ -18,6 +18,7 @@ pub table Mistake   | message: LogLine {
   missing_uv        | "a corner names a texture coordinate that isn't defined above it"
   too_few_corners   | "a face needs at least three corners"
   mixed_corners     | "the corners of a face have to have the same attributes"
+  bad_line_or_point | "a line or a point can only list vertices, by number"
   not_convex        | "this face isn't convex, and cutting it would turn a triangle over"
   unfinished        | "the model ends in the middle of a statement"
 }
@@ -126,13 +127,19 @@ fn Reader.read_statement(edit self, statement: [u8]) -> List<Triangle>? {
     "f" => return @read_face(rest.cut('#').0)
     // Here # doesn't start a comment, or "Material #1" and "Material #2" would become one.
     "usemtl" => @surface.material = MaterialName.of(rest.trim()) else fail Mistake.bad_material
-    "l" | "p" => @skipped += 1
+    "l" | "p" => {
+      // These aren't stored, but a stray backslash mustn't hide another statement in them.
+      if not rest.cut('#').0.all(is_in_references) { fail Mistake.bad_line_or_point }
+      @skipped += 1
+    }
     "" | "o" | "g" | "s" | "mg" | "mtllib" | "maplib" | "usemap" => {}
     else => fail Mistake.unknown_statement
   }
 
   none
 }
+
+fn is_in_references(byte: u8) -> Bool { byte.is_space() or byte is '0'..='9' | '+' | '-' | '/' }
 
 fn Reader.read_face(edit self, arguments: [u8]) -> List<Triangle> {
   claim @context() == (old self).context()

@@ -39,6 +39,7 @@ test "negative references count back from the face's own line" {
 test "comments, spacing and statements that don't affect triangles" {
   expect triangles_in("mtllib a.mtl\no a\ng a b\ns off\n\n# f 4 3 2\nl 1 2\n \tf\t1  2 3 4# quad\r")
     == [triangle(1, 2, 3), triangle(1, 3, 4)]
+  expect triangles_in("l\t1 2# edge\np 1 # f 1 2 3") == []
 }
 
 test "a backslash continues a list of numbers, but not a comment or a name" {
@@ -104,6 +105,7 @@ test "each mistake is reported with its line" {
   expect mistake_in("f 1/1 2/1 3/1") == :missing_uv
   expect mistake_in(each("f", "f 1 2")) == :too_few_corners
   expect mistake_in("f 1//1 2//1 3") == :mixed_corners
+  expect mistake_in(each("l 1 2 f 1 2 3", "p x", "p 1.5")) == :bad_line_or_point
   expect mistake_in("f 1 2 3 \\") == :unfinished
 }
 
