@@ -43,6 +43,7 @@ test "comments, spacing and statements that don't affect triangles" {
 }
 
 test "a backslash continues a list of numbers, but not a comment or a name" {
+  expect triangles_in("f\\\n1 2 3") == [triangle(1, 2, 3)]
   expect triangles_in("f 1 \\\n2\\\n  3 # done") == [triangle(1, 2, 3)]
   expect triangles_in(each("# from C:\\", "g a\\", "usemtl a\\", "v 9 9 9 # \\") + "\nf 1 2 3")
     == [triangle(1, 2, 3)]
