@@ -65,6 +65,18 @@ fn model_with(statements: Str) -> Text {
   four_positions + "vt 1 1\nvn 1 1 1\n{statements}\nf -1/-1/-1 -1/-1/-1 -1/-1/-1"
 }
 
+test "a list means the same wherever it's continued" {
+  statement = each(lists)
+  line_break = each("\\\n", " \\\n\t", "\\ \r\n", "\\\n\\\n")
+  wanted = read_all(model_with(statement))
+  for at, byte in statement.bytes {
+    if byte != ' ' { continue }
+    expect read_all(model_with("{statement[..at]}{line_break}{statement[at + 1..]}")) == wanted
+  }
+
+  expect read_all(model_with(statement.replace(" ", line_break))) == wanted
+}
+
 test "a stray backslash is refused, or changes nothing" {
   first = each(lists)
   second = each(lists + ["usemtl 1", "usemtl", "g 1", "# note", ""])
