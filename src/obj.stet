@@ -88,7 +88,7 @@ fn Reader.read_text(edit self, line: [u8]) -> List<Triangle>? {
   // If CR alone ended lines, a comment would silently hide everything after it.
   if text.has('\r') { fail Mistake.bad_line_ending }
 
-  if text.ends_with("\\") and @can_continue(text) {
+  if text.ends_with("\\") and @can_continue(text[..text.size - 1]) {
     @continued.extend(text[..text.size - 1])
     @continued.push(' ')
     none

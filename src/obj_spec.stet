@@ -24,10 +24,12 @@ pub spec fn after_line(context: Context, line: [u8]) -> Step fails Meaningless {
   opaque
 
   text = line.trim()
-  is_list = context.continued.size > 0 or keyword(text) is "v" | "vn" | "vt" | "f" | "l" | "p"
-  if is_list and text.last() == '\\' and not text.has('#') {
-    continued = context.continued + text[..text.size - 1] + [' ']
-    return Step { context: Context { ..context, continued } }
+  if text.last() == '\\' {
+    start = text[..text.size - 1]
+    is_list = context.continued.size > 0 or keyword(start) is "v" | "vn" | "vt" | "f" | "l" | "p"
+    if is_list and not start.has('#') {
+      return Step { context: Context { ..context, continued: context.continued + start + [' '] } }
+    }
   }
 
   after_statement(Context { ..context, continued: [] }, context.continued + text)
