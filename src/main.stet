@@ -12,6 +12,9 @@ import ./packer { Packer }
 import ./parts { IndexWidth }
 import ./reports
 
+// Only `pack` changes a file.
+claim never uses files except [files.read, pack]
+
 // Packs Wavefront OBJ models into aligned vertex and index buffers.
 type Command =
   | pack(model: cli.File, PackOptions)  // pack a text model into a binary file
@@ -90,9 +93,12 @@ fn pack(model: cli.File, out: Path, width: IndexWidth) {
     path == out and read_model returned _ and io.is_same_file(model.path(), out) returned false
   }
 
-  // What's encoded is the mesh that was read.
+  // No file is changed in any other way.
+  claim never uses files except [files.read, io.save_or_print]
+
+  // What's encoded is the mesh that was read, and it has the chosen index width.
   claim before encoder.encode(mesh) {
-    any read_model(_, _) returned packed { packed.mesh == mesh }
+    mesh.width == width and any read_model(_, _) returned packed { packed.mesh == mesh }
   }
 
   if io.is_same_file(model.path(), out) { fail Failure.bad_command("--out is the model itself") }
