@@ -26,7 +26,8 @@ None.
 - A corner can only name what's defined above it. All of a face's corners need the same attributes.
 - A material's name is the rest of its line, byte for byte, even if that has a `#`. Faces before any
   `usemtl`, or after one with no name, have no material.
-- Lines end with LF or CR LF. A backslash continues only `v`, `vt`, `vn`, `f`, `l` and `p`.
+- Lines end with LF or CR LF, though the last needn't. A UTF-8 byte-order mark at the start is skipped.
+- A backslash continues only `v`, `vt`, `vn`, `f`, `l` and `p`.
 - A face is accepted or refused by README.md's limit on bent and concave faces. The triangles that
   face backward may add up to 0.1% of the face's area, as seen along the direction that they're
   compared with. That's beyond what 32-bit floats explain, which is taken to be an error in each

@@ -29,6 +29,16 @@ test "pack writes the model with the chosen index width, or 16 bits" with scenar
   })
 }
 
+test "a model may have a byte-order mark, CR LF, and no ending on its last line" with scenarios {
+  model =
+    each("", "\u{feff}") + one_face.trim().replace("\n", each("\n", "\r\n")) + each("", "\r\n")
+  with_tool(() => {
+    write_file("in", model)
+    expect run_command("pack in -o out") == CommandResult {}
+    expect read_file_bytes("out") == encoder.encode(packed([("", triangle(1, 2, 3))], :short))
+  })
+}
+
 test "pack warns of what it leaves out" with scenarios {
   with_tool(() => {
     write_file("in", one_face + "l 1 2\np 3\n")
