@@ -28,5 +28,5 @@ In a valid file, also:
 - No float is infinite, NaN or negative zero.
 - Groups are sorted by the bytes of the name, then with normals last, and then with texture
   coordinates last. No two have the same name and attributes.
-- A name has no control character but a tab, and doesn't start or end with a space or a tab. The
-  empty name is for faces that have no material.
+- A name has no ASCII control character but a tab, and doesn't start or end with a space or a tab.
+  The empty name is for faces that have no material.

@@ -1,7 +1,20 @@
 # Notes
 
 ## Open questions
-None.
+1. Should a model be refused, warned of or moved when rounding to 32-bit floats turns a triangle over?
+   Today it packs without a word, against rule 1. It takes small faces far from the origin, as in map
+   coordinates: (500000, 5000000.2), (500001, 5000000.3), (500002, 5000000.7) faces up, and is stored
+   facing down.
+2. Should the 0.1% for slivers excuse a real notch? A floor of 100 by 100 with a notch of 1 by 1 beside
+   its first corner packs with the notch filled in and two triangles turned over. A face that winds
+   around twice packs too, with triangles that overlap. Both could be refused as not convex.
+3. Should the allowance for rounding cover the digits that an exporter drops? A quad whose corners are
+   in a line, printed with six decimals, is refused as not convex about one time in five, which stops
+   the whole pack. It could be kept, as a triangle with no area is.
+4. Should a last line with no ending get a warning? A model that's cut short in `f 1 2 34` can end
+   with `f 1 2 3`, and packs with that wrong corner. Many whole models have no last ending either.
+5. Should a name be refused for a control character outside ASCII, such as U+009B? Names may be in any
+   encoding, so today it isn't, and `print` passes it on to the terminal.
 
 ## Rules that must always hold
 1. Every triangle appears exactly once, with its material and facing direction unchanged.
@@ -11,7 +24,8 @@ None.
 4. No part has more vertices than the chosen index width can number.
 5. Every buffer starts at an aligned offset in the file.
 6. A damaged file is reported, and never crashes the program or passes as a good one.
-7. A pack that fails leaves the old output as it was, and a pack never overwrites its own input.
+7. A pack that fails leaves the old output as it was, and a pack never overwrites its own input. It can't
+   know what file is behind a pipe, so `cat a | meshpack pack /dev/stdin -o a` does replace `a`.
 
 ## Other rules
 - `v`, `vt`, `vn`, `f` and `usemtl` are read. `o`, `g`, `s`, `mg`, `mtllib`, `maplib` and `usemap` are

@@ -21,6 +21,10 @@ are read.
 The exit code is 1 for a bad model or packed file, whose line or byte is named. It's 2 for a wrong
 command line, or a file that can't be read or written.
 
+Numbers are stored as 32-bit floats, which keep about seven digits. Rounding can flatten or turn over
+a small triangle that's far from the origin, with no warning. So move a model that's in map
+coordinates near the origin first.
+
 A 425 MB model of 5 million triangles packs in about 2.5 seconds and 320 MB of memory.
 
 ## Bent and concave faces
@@ -34,7 +38,7 @@ accepted if both of these hold:
 A face is also accepted if none of its triangles faces against the largest of them. Either way,
 slivers and rounding don't count, within the allowances in [NOTES.md](NOTES.md). Any other face
 stops the pack, and its line is named. That includes a flat concave face whose cut would turn a
-triangle over.
+triangle over, unless the dent is so small that it passes for a sliver. Then it's filled in.
 
 So a square of a height map is accepted if its corners' heights differ by at most twice its side. A
 steeper one may be refused even though its triangles face up. Give such a face as two triangles.
@@ -66,11 +70,11 @@ From the mesh to the file, and back:
   can crash it, short of running out of memory. Damage that leaves another valid file with a
   matching CRC-32 can't be noticed.
 - `pack` doesn't start to write until it has read the whole model, and has been told by the system
-  that the output is another file.
+  that the output is another file. Nothing else in the program changes a file.
 
 ## What's only tested
-- That those two descriptions agree with NOTES.md and FORMAT.md. test/model.py checks large models
-  with a reader of its own.
+- That those two descriptions agree with NOTES.md and FORMAT.md, as on where a comment starts and
+  which lines are continued. test/model.py checks large models with a reader of its own.
 - The helpers that the descriptions and claims share with the code: turning a number's text into a
   32-bit float, which floats and material names are allowed, and the order of groups. Also that
   ranks compare as the numbers do.
@@ -82,8 +86,8 @@ From the mesh to the file, and back:
   allowances for slivers and for rounding, are tested just inside and just outside their limits.
 - That a part is divided only when the next triangle doesn't fit. The largest part that a test
   packs has 1.1 million vertices, so the 32-bit limit itself is tried only on the decoder.
-- What `validate`, `bounds` and `print` write, and that packing what `print` writes gives the same
-  file again.
+- What `validate`, `bounds` and `print` write, and that printing a file which `pack` made, and packing
+  that with the same `--index-bits`, gives the same file again.
 - That a pack recognizes its model under another name, and leaves the old output or the whole new
   one after a mistake, a crash or a power cut.
 

@@ -6,7 +6,8 @@ import ./vertex { Layout, Triangle }
 // The empty name is for faces that have no material.
 pub type MaterialName = List<u8> where is_material_name(it)
 
-// A name has to be something that one line of a text model can hold, and that's safe to print.
+// A name has to be something that one line of a text model can hold, with no ASCII control
+// character but a tab.
 pub fn is_material_name(name: [u8]) -> Bool {
   name.trim() == name and name.all(byte => byte == '\t' or (byte >= ' ' and byte != 0x7f))
 }

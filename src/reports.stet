@@ -19,7 +19,8 @@ pub fn summary(mesh: Mesh) -> Text {
 
 pub fn bounds_text(box: Bounds) -> Text { "min {xyz_text(box.low)}\nmax {xyz_text(box.high)}" }
 
-// Passes `add` the mesh as an OBJ model, a line at a time. Packing that gives the same mesh again.
+// Passes `add` the mesh as an OBJ model, a line at a time. If the packer made the mesh, packing
+// that with the same index width gives it again.
 pub fn write_obj<E>(mesh: Mesh, add: fn([u8]) fails E) {
   add("# {summary(mesh)}\n")
   var written = Written {}, number = 0
