@@ -127,6 +127,34 @@ test "a bent face with no clear direction, or a triangle against it, is refused"
   })
 }
 
+fn spoiled_at(line: Int) -> CommandResult {
+  harm = "rounding would flatten or turn a triangle of this face"
+  failed(1, "in:{line}: {harm}, so move the model nearer the origin")
+}
+
+fn pack_text(model: Str) -> CommandResult {
+  write_file("in", model)
+  run_command("pack in -o out")
+}
+
+const turned_over = "v 500000 5000000.2 0\nv 500001 5000000.3 0\nv 500002 5000000.7 0\nf 1 2 3\n"
+
+test "a model in map coordinates is refused if rounding spoils a triangle" with scenarios {
+  site = "v 500000 5000000 0\nv 500010 5000000 0\nv 500000 5000010 0\nv 500000 5000000.2 0.05\n"
+  coarse = "v 500000.01 5000000.2 0\nv 500010.01 5000000.3 0\nv 500000.01 5000010.7 1\nf 1 2 3\n"
+  with_tool(() => {
+    expect pack_text(turned_over) == spoiled_at(4)
+    expect pack_text(site + "f 1 2 3\nf 1 2 4\nf 3 2 1\n") == spoiled_at(6)
+    expect read_file("out") == "old"
+    expect pack_text(coarse) == CommandResult {}
+  })
+}
+
+test "a triangle that's too thin to see is kept, though rounding turns it over" with scenarios {
+  model = "v 0 100.000003 0\nv 1 100.000004 0\nv 2 100.000011 0\nf 1 2 3\nv 0 0 0\nf 4 3 1\n"
+  with_tool(() => { expect pack_text(model) == CommandResult {} })
+}
+
 test "whatever fails, the output is the old file or the new one" with scenarios {
   with_tool(() => check_all_or_nothing("pack crate.obj -o out"))
 }
