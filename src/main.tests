@@ -1,4 +1,5 @@
 // These tests run the real main on a simulated machine.
+import random
 import server/scenarios {
   CommandResult, check_all_or_nothing, read_file, read_file_bytes, run_command, write_file,
 }
@@ -152,6 +153,100 @@ test "a model in map coordinates is refused if rounding spoils a triangle" with 
 
 test "a triangle that's too thin to see is kept, though rounding turns it over" with scenarios {
   model = "v 0 100.000003 0\nv 1 100.000004 0\nv 2 100.000011 0\nf 1 2 3\nv 0 0 0\nf 4 3 1\n"
+  with_tool(() => { expect pack_text(model) == CommandResult {} })
+}
+
+// A model of README.md's rule for spoiled triangles, in exact integers. They count eighths.
+type Eighths = List<Int>
+
+fn minus(u: [Int], v: [Int]) -> Eighths { List.filled_by(3, axis => u[axis] - v[axis]) }
+
+fn dot(u: [Int], v: [Int]) -> i128 { u[0] * v[0] + u[1] * v[1] + u[2] * v[2] }
+
+fn exact_normal(corners: [Eighths]) -> [Int; 3] {
+  (u, v) = (minus(corners[1], corners[0]), minus(corners[2], corners[0]))
+  [u[1] * v[2] - u[2] * v[1], u[2] * v[0] - u[0] * v[2], u[0] * v[1] - u[1] * v[0]]
+}
+
+fn is_spoiled(written: [Eighths], stored: [Eighths], model_size: i128) -> Bool {
+  (was, now) = (exact_normal(written), exact_normal(stored))
+  facing = dot(was, now)
+  is_turned = facing <= 0 or 2 * facing * facing < dot(was, was) * dot(now, now)
+  sides = List.filled_by(3, i => minus(written[i], written[(i + 1) % 3]))
+  is_turned and sides.all(side => {
+    dot(was, was) * 1_000_000_000_000 > model_size * model_size * dot(side, side)
+  })
+}
+
+// Where a model lies along an axis. From 2^23 on, 32-bit floats only hold whole numbers.
+table Place    | start: F64   | step: F64 {
+  near         | 0.0          | 0.125
+  far          | 8_388_608.0  | 0.125
+  far_negative | -8_388_608.0 | -0.125
+}
+
+fn rounded(point: [Int], places: [Place]) -> Eighths {
+  List.filled_by(3, axis => {
+    at = point[axis]
+    if places[axis] is :near { at } else { (at + 3 + at / 8 % 2) / 8 * 8 }  // Ties go to even.
+  })
+}
+
+fn position_line(point: [Int], places: [Place]) -> Text {
+  numbers = List.filled_by(3, i => "{places[i].start + places[i].step * F64(point[i])}")
+  "v {numbers.join(" ")}\n"
+}
+
+// Repeated corners put the triangle at each place in a fan, and can't make the face concave.
+const last_triangle: List<Text> = ["f -3 -2 -1", "f -3 -2 -2 -1", "f -3 -3 -2 -1 -1"]
+
+test "a model is refused just if rounding spoils a triangle, and that face is named" (seed: u32)
+    with scenarios {
+  var rng = random.new(seed)
+  with_tool(() => {
+    for _ in 0..20 {
+      places = List.filled_by(3, _ => Place.all[rng.below(3)])
+      spread = rng.between(4, 64)
+      var faces = List.filled_by(rng.between(1, 3), _ => {
+        List.filled_by(3, _ => List.filled_by(3, _ => rng.below(spread)))
+      })
+
+      // A face that's only a point can make the model so large that the others don't show.
+      var outlier: Eighths = [0, 0, 0]
+      outlier[rng.below(3)] = rng.below(1 << rng.between(16, 25))
+      if rng.chance(0.7) {
+        faces.insert(rng.below(faces.size + 1), List.filled(3, outlier))
+      }
+
+      stored = faces.map(face => face.map(point => rounded(point, places)))
+      points = stored.flat_map(face => face)
+      size = points.flat_map(a => points.flat_map(b => minus(a, b))).max() else panic("it has one")
+      var model = "v 1e30 0 0\n", refusals = List<CommandResult>()  // No face uses that position.
+      for i, face in faces {
+        for point in face { model.add(position_line(point, places)) }
+        model.add("{last_triangle[rng.below(3)]}\n")
+        if is_spoiled(face, stored[i], size) { refusals.push(spoiled_at(5 + 4 * i)) }
+      }
+
+      outcome = pack_text(model)
+      expect if refusals.is_empty() { outcome == CommandResult {} } else { refusals.has(outcome) }
+    }
+  })
+}
+
+// Rounding does the most harm to thin triangles, in the corner that's farthest from the origin.
+test "rounding never refuses a model whose bounds hold the origin" (seed: u32) with scenarios {
+  var rng = random.new(seed), model = "v 0 0 0\nf 1 1 1\n"
+  size = F64(2).powi(rng.between(-150, 126))
+  for _ in 0..100 {
+    spread = size / F64(2).powi(if rng.chance(0.8) { rng.between(17, 23) } else { rng.below(17) })
+    for _ in 0..3 {
+      model.add("v {List.filled_by(3, _ => "{size + spread * rng.float()}").join(" ")}\n")
+    }
+
+    model.add("f -3 -2 -1\n")
+  }
+
   with_tool(() => { expect pack_text(model) == CommandResult {} })
 }
 
