@@ -1,10 +1,10 @@
 # Notes
 
 ## Open questions
-1. Should a model be refused, warned of or moved when rounding to 32-bit floats turns a triangle over?
-   Today it packs without a word, against rule 1. It takes small faces far from the origin, as in map
-   coordinates: (500000, 5000000.2), (500001, 5000000.3), (500002, 5000000.7) faces up, and is stored
-   facing down.
+1. Should `print` write more digits for a mesh that's far from the origin? It writes the fewest that
+   read back as the same 32-bit float, so 500000.09375 becomes 500000.1. `pack` takes those as written,
+   and can find a spoiled triangle in them: (500000, 0), (500000.03125, 1), (500000.09375, 3) packs, but
+   its printed text is refused. More digits would mend that, and change what `print` writes.
 2. Should the 0.1% for slivers excuse a real notch? A floor of 100 by 100 with a notch of 1 by 1 beside
    its first corner packs with the notch filled in and two triangles turned over. A face that winds
    around twice packs too, with triangles that overlap. Both could be refused as not convex.
@@ -17,7 +17,8 @@
    encoding, so today it isn't, and `print` passes it on to the terminal.
 
 ## Rules that must always hold
-1. Every triangle appears exactly once, with its material and facing direction unchanged.
+1. Every triangle appears exactly once, with its material and facing direction unchanged, within
+   README.md's limits. No model packs with a spoiled triangle, and no model is ever moved.
 2. Corners merge only when all their stored attributes match, so sharp edges and texture seams
    survive. Within a part, corners that do match are always merged.
 3. No index ever reaches beyond its own part's vertices.
@@ -26,6 +27,7 @@
 6. A damaged file is reported, and never crashes the program or passes as a good one.
 7. A pack that fails leaves the old output as it was, and a pack never overwrites its own input. It can't
    know what file is behind a pipe, so `cat a | meshpack pack /dev/stdin -o a` does replace `a`.
+8. A model whose bounds hold the origin is never refused for a spoiled triangle.
 
 ## Other rules
 - `v`, `vt`, `vn`, `f` and `usemtl` are read. `o`, `g`, `s`, `mg`, `mtllib`, `maplib` and `usemap` are
@@ -46,8 +48,9 @@
   face backward may add up to 0.1% of the face's area, as seen along the direction that they're
   compared with. That's beyond what 32-bit floats explain, which is taken to be an error in each
   coordinate of 2^-23 of its size. If two triangles are the largest, the earlier one counts.
-- Repeated triangles and those with no area are kept. Positions that no face uses are dropped, and
-  don't count toward the bounds. A model with no faces is refused.
+- Repeated triangles and those that are written with no area are kept. Positions that no face uses are
+  dropped, and don't count toward the bounds or the model's size. A model with no faces is refused.
+- Of the faces that have a spoiled triangle, the one with the widest is named.
 - Faces of one material that have different attributes go in separate parts.
 - Within a group, triangles keep the model's order. Where a group is divided, a corner that two parts
   use is stored in both.

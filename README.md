@@ -21,11 +21,25 @@ are read.
 The exit code is 1 for a bad model or packed file, whose line or byte is named. It's 2 for a wrong
 command line, or a file that can't be read or written.
 
-Numbers are stored as 32-bit floats, which keep about seven digits. Rounding can flatten or turn over
-a small triangle that's far from the origin, with no warning. So move a model that's in map
-coordinates near the origin first.
-
 A 425 MB model of 5 million triangles packs in about 2.5 seconds and 320 MB of memory.
+
+## Models far from the origin
+Here and below, a triangle's *width* is twice its area over its longest side. The *size* of a face, or
+of a model, is the longest side of the bounds of its stored positions.
+
+Numbers are stored as 32-bit floats, which keep about seven digits. That can be too few for a small
+triangle in map coordinates. So each triangle as written, in 64-bit floats, is compared with the same
+triangle as stored. It's *spoiled* if both of these hold:
+- Rounding leaves it no area, or turns it by more than 45°.
+- As written, it's wider than a millionth of the whole model's size, and than 1e-40. Thinner ones are
+  too small to see, and are kept.
+
+`pack` then exits with 1, names the line of a face that has a spoiled triangle, and says to move the
+model nearer the origin. It never moves the model itself, and it reports any other mistake first. A
+model whose bounds hold the origin is never refused for this.
+
+`print` writes the fewest digits that give each stored number. Far from the origin, those can describe
+a spoiled triangle, so `pack` may refuse the printed text of a file that it made.
 
 ## Bent and concave faces
 A face is cut into triangles from its first corner, and needn't be flat. Add up the normals of its
@@ -84,10 +98,12 @@ From the mesh to the file, and back:
 - Which bent and concave faces are refused. The proofs keep each triangle's corners in order, but say
   nothing of geometry. Small faces are compared with a model in integers. The quarter, and the
   allowances for slivers and for rounding, are tested just inside and just outside their limits.
+- That no model packs with a spoiled triangle, and that none whose bounds hold the origin is refused for
+  one. Drawn models are compared with a model in integers, and each limit is tried from both sides.
 - That a part is divided only when the next triangle doesn't fit. The largest part that a test
   packs has 1.1 million vertices, so the 32-bit limit itself is tried only on the decoder.
 - What `validate`, `bounds` and `print` write, and that printing a file which `pack` made, and packing
-  that with the same `--index-bits`, gives the same file again.
+  that with the same `--index-bits`, gives the same file again, unless it's refused as above.
 - That a pack recognizes its model under another name, and leaves the old output or the whole new
   one after a mistake, a crash or a power cut.
 

@@ -5,6 +5,9 @@ import ./vertex { Coordinate, Xyz }
 
 pub data Bounds { low: Xyz, high: Xyz }
 
+// The longest side.
+pub fn Bounds.size(self) -> F64 { (@high.point() - @low.point()).max_abs_component() }
+
 spec fn Bounds.holds(self, point: Xyz) -> Bool {
   @low.x.rank() <= point.x.rank() <= @high.x.rank()
     and @low.y.rank() <= point.y.rank() <= @high.y.rank()

@@ -1,5 +1,6 @@
 // Cuts a face into triangles.
 import vectors { Vec3, vec3 }
+import ./geometry
 import ./vertex { Triangle, Vertex }
 
 spec fn has_edge(triangle: Triangle, from: Vertex, to: Vertex) -> Bool {
@@ -75,9 +76,8 @@ fn faces_against(triangles: [Triangle], front: Vec3<F64>) -> Bool {
   backward_area > sliver_share * area
 }
 
-// Its length is twice the triangle's area.
 fn normal_of(triangle: Triangle) -> Vec3<F64> {
-  (point(triangle.b) - point(triangle.a)).cross(point(triangle.c) - point(triangle.a))
+  geometry.normal(point(triangle.a), point(triangle.b), point(triangle.c))
 }
 
 // How much rounding the corners to 32-bit floats may have changed `normal_of(triangle).dot(front)`.
@@ -89,6 +89,4 @@ fn rounding_error(triangle: Triangle, front: Vec3<F64>) -> F64 {
   })
 }
 
-fn point(corner: Vertex) -> Vec3<F64> {
-  vec3(corner.position.x.value(), corner.position.y.value(), corner.position.z.value()).to_f64()
-}
+fn point(corner: Vertex) -> Vec3<F64> { corner.position.point() }

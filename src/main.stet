@@ -58,23 +58,18 @@ fn read_model(model: cli.File, width: IndexWidth) -> Packed {
 
   var reader = obj.Reader.new(), packer = Packer.new(width)
   var lines: Lines = proof_only([])
-  {
-    io.reader(model.path()).each_line(line => {
-      invariant packer.width == width
-      invariant model_of(lines) returns so_far
-        and reader.context() == so_far.context
-        and every surface: Surface { packer.triangles(surface) == so_far.triangles(surface) }
+  io.reader(model.path()).each_line(line => {
+    invariant packer.width == width
+    invariant model_of(lines) returns so_far
+      and reader.context() == so_far.context
+      and every surface: Surface { packer.triangles(surface) == so_far.triangles(surface) }
 
-      proof obj_spec.one_more_line(lines, line)
-      lines = with_line(lines, line)
-      reader.read_line(line, (surface, triangles) => packer.add(surface, triangles))
-    })
+    proof obj_spec.one_more_line(lines, line)
+    lines = with_line(lines, line)
+    reader.read_line(line, (surface, triangles) => packer.add(surface, triangles))
+  })
 
-    reader.finish()
-  } catch obj.Error(e) {
-    fail Failure.bad_input("{model.text()}:{e.line}: {e.mistake.message}")
-  }
-
+  reader.finish()
   if reader.skipped > 0 {
     skipped = reader.skipped.with_noun("line or point statement", "line or point statements")
     io.print_error("meshpack: {model.text()}: warning: left out {skipped}")
@@ -84,7 +79,9 @@ fn read_model(model: cli.File, width: IndexWidth) -> Packed {
     fail Failure.bad_input("{model.text()}: the model has no faces")
   }
 
-  Packed { mesh: packer.finish(), lines }
+  mesh = packer.finish()
+  reader.check_rounding(bounds.of(mesh))
+  Packed { mesh, lines }
 }
 
 fn pack(model: cli.File, out: Path, width: IndexWidth) {
@@ -103,7 +100,10 @@ fn pack(model: cli.File, out: Path, width: IndexWidth) {
 
   if io.is_same_file(model.path(), out) { fail Failure.bad_command("--out is the model itself") }
 
-  packed = read_model(model, width)
+  packed = read_model(model, width) catch obj.Error(e) {
+    fail Failure.bad_input("{model.text()}:{e.line}: {e.mistake.message}")
+  }
+
   io.save_or_print(out, add => add(encoder.encode(packed.mesh)))
 }
 

@@ -129,7 +129,7 @@ test "a bent face with no clear direction, or a triangle against it, is refused"
 }
 
 fn spoiled_at(line: Int) -> CommandResult {
-  harm = "rounding would flatten or turn a triangle of this face"
+  harm = "rounding would spoil a triangle of this face"
   failed(1, "in:{line}: {harm}, so move the model nearer the origin")
 }
 
@@ -248,6 +248,60 @@ test "rounding never refuses a model whose bounds hold the origin" (seed: u32) w
   }
 
   with_tool(() => { expect pack_text(model) == CommandResult {} })
+}
+
+fn triangle_of(a: Str, b: Str, c: Str) -> Text { "v {a}\nv {b}\nv {c}\nf -3 -2 -1\n" }
+
+test "rounding may turn a triangle by 45°, and no more" with scenarios {
+  (a, b) = ("0 0 8388608", "0.3125 0 8388608.1875")
+  with_tool(() => {
+    expect pack_text(triangle_of(a, b, "0 0.3125 8388608.25")) == CommandResult {}
+    expect pack_text(triangle_of(a, b, "0 0.3125 8388608.25000001")) == spoiled_at(4)
+  })
+}
+
+test "rounding may flatten a triangle up to a millionth of the model's size, or 1e-40"
+    with scenarios {
+  (a, b, kept, too_wide) = each(
+    ("0 1e7 0", "250000 1e7 0", "9 10000000.25 0", "9 10000000.250001 0"),
+    ("0 1e-30 0", "1e-38 1e-30 0", "0 1.000000000099e-30 0", "0 1.000000000101e-30 0"),
+    ("0 3e38 0", "1e36 3e38 0", "0 3.0000000099e38 0", "0 3.0000000101e38 0"),
+  )
+
+  with_tool(() => {
+    expect pack_text(triangle_of(a, b, kept)) == CommandResult {}
+    expect pack_text(triangle_of(a, b, too_wide)) == spoiled_at(4)
+  })
+}
+
+test "rounding is judged in the largest model, and in one that it shrinks to a point"
+    with scenarios {
+  largest = triangle_of("-3e38 -3e38 3e38", "3e38 -3e38 -3e38", "1e-999 3e38 -3e38")
+  with_tool(() => {
+    expect pack_text(largest) == CommandResult {}
+    expect pack_text(triangle_of("1e9 1e9 0", "1000000001 1e9 0", "1e9 1000000001 0"))
+      == spoiled_at(4)
+  })
+}
+
+test "any other mistake is reported before a spoiled triangle" with scenarios {
+  with_tool(() => {
+    expect pack_text(turned_over + "f 1 2")
+      == failed(1, "in:5: a face needs at least three corners")
+    expect pack_text(turned_over + "f 1 \\")
+      == failed(1, "in:5: the model ends in the middle of a statement")
+  })
+}
+
+// This is the open question in NOTES.md. The corners are in a line, but not as they're printed.
+test "what print writes is refused if its short numbers make a spoiled triangle" with scenarios {
+  model = triangle_of("500000 0 0", "500000.03125 1 0", "500000.09375 3 0")
+  with_tool(() => {
+    expect pack_text(model) == CommandResult {}
+    printed = run_command("print out").stdout
+    expect printed.ends_with("v 500000 0 0\nv 500000.03 1 0\nv 500000.1 3 0\nf 1 2 3\n")
+    expect pack_text(printed) == spoiled_at(7)
+  })
 }
 
 test "whatever fails, the output is the old file or the new one" with scenarios {

@@ -1,7 +1,10 @@
 // Reads a Wavefront OBJ model a line at a time, and passes on the triangles of each face.
+import vectors { vec3 }
+import ./bounds { Bounds }
 import ./faces
 import ./mesh { MaterialName, Surface }
 import ./obj_spec { Context, Step }
+import ./rounding { Position, WidestTurned }
 import ./vertex { Coordinate, Layout, Triangle, Uv, Vertex, Xyz }
 
 pub table Mistake   | message: LogLine {
@@ -20,17 +23,22 @@ pub table Mistake   | message: LogLine {
   mixed_corners     | "the corners of a face have to have the same attributes"
   bad_line_or_point | "a line or a point can only list vertices, by number"
   not_convex        | "this face isn't convex, and cutting it would turn a triangle over"
+  spoiled           | "rounding would spoil a triangle of this face, so move the model nearer the origin"
   unfinished        | "the model ends in the middle of a statement"
 }
 
 pub data Error { line: Int, mistake: Mistake }
 
 pub type Reader {
-  positions: List<Xyz> = [],
+  positions: List<Position> = [],
   normals: List<Xyz> = [],
   uvs: List<Uv> = [],
   surface: Surface = Surface { material: [], layout: Layout { has_normal: false, has_uv: false } },
   line_number: Int = 0,
+  widest_turned: WidestTurned = WidestTurned.new(),
+
+  // The positions of the latest face's corners. It's a field so that faces can share its memory.
+  face_positions: List<Position> = [],
 
   // The start of a statement that goes on in the next line.
   continued: List<u8> = [],
@@ -41,7 +49,7 @@ pub type Reader {
 
 pub spec fn Reader.context(self) -> Context {
   Context {
-    positions: @positions,
+    positions: @positions.map(each => each.stored),
     normals: @normals,
     uvs: @uvs,
     material: @surface.material,
@@ -75,6 +83,11 @@ pub fn Reader.finish(self) {
   claim fails == (@context().continued.size > 0)
 
   if not @continued.is_empty() { fail Error { line: @line_number, mistake: :unfinished } }
+}
+
+// Fails if rounding spoiled a triangle. It takes the bounds of all the model's faces.
+pub fn Reader.check_rounding(self, model: Bounds) {
+  if @widest_turned.spoiled_line(model) is some(line) { fail Error { line, mistake: :spoiled } }
 }
 
 // Returns the triangles of the face that the line completes, if there is one.
@@ -158,27 +171,34 @@ fn Reader.read_face(edit self, arguments: [u8]) -> List<Triangle> {
   if faces.is_folded(triangles) { fail Mistake.not_convex }
 
   prove obj_spec.face(@context(), arguments.word_list()).corners == corners
+  @widest_turned.add_face(@face_positions, @line_number)
   @surface.layout = layout
   triangles
 }
 
-fn Reader.parse_corners(self, arguments: [u8]) -> List<Vertex> {
+// This also leaves their positions in `face_positions`.
+fn Reader.parse_corners(edit self, arguments: [u8]) -> List<Vertex> {
   spec words = arguments.word_list()
+  claim @context() == (old self).context()
   claim if succeeds {
     result.size == words.size and every i, each in result {
       obj_spec.corner(@context(), words[i]) returns wanted and each == wanted
     }
   }
 
+  @face_positions.clear()
   arguments.words().map(word => @parse_corner(word))
 }
 
-fn Reader.parse_corner(self, word: [u8]) -> Vertex {
+fn Reader.parse_corner(edit self, word: [u8]) -> Vertex {
+  claim @context() == (old self).context()
   claim if succeeds { result == obj_spec.corner(@context(), word) }
 
-  (position, others) = word.cut('/')
+  (reference, others) = word.cut('/')
   (uv, normal) = (others else []).cut('/')
-  var corner = Vertex { position: look_up(@positions, position) else fail Mistake.missing_position }
+  position = look_up(@positions, reference) else fail Mistake.missing_position
+  @face_positions.push(position)
+  var corner = Vertex { position: position.stored }
   if not uv.is_empty() {
     corner.uv = some(look_up(@uvs, uv) else fail Mistake.missing_uv)
   }
@@ -207,11 +227,18 @@ fn numbers_in(rest: [u8]) -> [u8] {
 }
 
 // A weight or a color may follow, and isn't stored.
-fn parse_position(arguments: [u8]) -> Xyz {
-  claim if succeeds { result == obj_spec.xyz(arguments.word_list()) }
+fn parse_position(arguments: [u8]) -> Position {
+  claim if succeeds { result.stored == obj_spec.xyz(arguments.word_list()) }
 
   [x, y, z, ..] = parse_numbers(arguments) else fail Mistake.bad_position
-  Xyz { x, y, z }
+
+  // Both come from the text, since rounding to 64 bits and then to 32 can be one step off.
+  var words = arguments.words(), written = [0.0; 3]
+  for edit number in written {
+    number = words.next()?.to_float() else panic("it was just read")
+  }
+
+  Position { written: vec3(written[0], written[1], written[2]), stored: Xyz { x, y, z } }
 }
 
 fn parse_normal(arguments: [u8]) -> Xyz {

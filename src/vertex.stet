@@ -1,4 +1,5 @@
 // What a renderer needs to know about one corner of a face.
+import vectors { Vec3, vec3 }
 
 // A finite 32-bit float. It's kept as bits, so that vertices can be compared exactly and hashed.
 // There's only one zero, so two coordinates have the same bits exactly when they're the same
@@ -32,6 +33,8 @@ pub fn Coordinate.rank(self) -> Int {
 pub data Xyz { x: Coordinate, y: Coordinate, z: Coordinate }
 pub data Uv { u: Coordinate, v: Coordinate }
 pub data Vertex { position: Xyz, normal: Xyz? = none, uv: Uv? = none }
+
+pub fn Xyz.point(self) -> Vec3<F64> { vec3(@x.value(), @y.value(), @z.value()).to_f64() }
 
 // Which attributes a vertex has, besides its position.
 pub data Layout { has_normal: Bool, has_uv: Bool }

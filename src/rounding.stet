@@ -1,0 +1,41 @@
+// Finds a triangle that's spoiled by rounding its corners to 32-bit floats.
+import vectors { Vec3 }
+import ./bounds { Bounds }
+import ./geometry
+import ./vertex { Xyz }
+
+// A position as the model gives it, and as the packed file does.
+pub data Position { written: Vec3<F64>, stored: Xyz }
+
+// The widest triangle, as written, that rounding has flattened or turned. Whether that shows
+// depends on the model's size, which isn't known until the end. If any does, the widest does.
+pub type WidestTurned { width: F64, line: Int? }
+
+pub fn WidestTurned.new() -> WidestTurned { WidestTurned { width: 0.0, line: none } }
+
+// Looks at the triangles that `faces.fan` cuts the face into.
+pub fn WidestTurned.add_face(edit self, corners: [Position], line: Int) {
+  for i in 2..corners.size {
+    (a, b, c) = (corners[0], corners[i - 1], corners[i])
+    if keeps_direction(a, b, c) { continue }
+
+    width = geometry.width(a.written, b.written, c.written)
+    if width > @width { self = WidestTurned { width, line } }
+  }
+}
+
+// The line of its face, unless the triangle is too thin to see in a model with these bounds.
+pub fn WidestTurned.spoiled_line(self, model: Bounds) -> Int? {
+  if @width > model.size() / 1e6 and @width > 1e-40 { @line } else { none }
+}
+
+// A hair under the cosine of 45°, so that rounded square roots can't refuse a turn that's just on
+// the limit.
+const least_cosine = F64(0.5).sqrt() - 1e-14
+
+// Whether rounding turns the triangle by at most 45°. One with no area has no direction to keep.
+fn keeps_direction(a: Position, b: Position, c: Position) -> Bool {
+  written = geometry.normal(a.written, b.written, c.written)
+  stored = geometry.normal(a.stored.point(), b.stored.point(), c.stored.point())
+  written.dot(stored) > least_cosine * written.length() * stored.length()
+}
