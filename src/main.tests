@@ -304,6 +304,16 @@ test "what print writes is refused if its short numbers make a spoiled triangle"
   })
 }
 
+fn not_convex_at(line: Int) -> CommandResult {
+  failed(1, "in:{line}: this face isn't convex, and cutting it would turn a triangle over")
+}
+
+test "a large floor with a small notch is refused" with scenarios {
+  notch = "v 0 0 0\nv 1 0 0\nv 1 1 0\nv 2 1 0\nv 2 0 0\n"
+  floor = notch + "v 100 0 0\nv 100 100 0\nv 0 100 0\nf 1 2 3 4 5 6 7 8\n"
+  with_tool(() => { expect pack_text(floor) == not_convex_at(9) })
+}
+
 test "whatever fails, the output is the old file or the new one" with scenarios {
   with_tool(() => check_all_or_nothing("pack crate.obj -o out"))
 }
