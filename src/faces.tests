@@ -239,3 +239,42 @@ test "a sliver is allowed even if it's the face's largest triangle" {
   expect not folds(flat([(-1.0, 0.0), (0.0, 0.0015)] + arc))
   expect folds(flat([(-1.0, 0.0), (0.0, 0.0016)] + arc))
 }
+
+// Twice the area of a flat triangle, which is negative if it faces backward.
+type FlatTriangle { turn: i128, longest_squared: i128 }
+
+fn exact_fan(corners: [(Int, Int)]) -> List<FlatTriangle> {
+  (x0, y0) = corners[0]
+  List.filled_by(corners.size - 2, i => {
+    ((x1, y1), (x2, y2)) = (corners[i + 1], corners[i + 2])
+    sides = [(x1 - x0, y1 - y0), (x2 - x1, y2 - y1), (x0 - x2, y0 - y2)]
+    FlatTriangle {
+      turn: (x1 - x0) * (y2 - y0) - (y1 - y0) * (x2 - x0),
+      longest_squared: sides.map(((x, y)) => x * x + y * y).max() else panic("it has sides"),
+    }
+  })
+}
+
+fn FlatTriangle.is_wider(self, size: i128, divisor: i128) -> Bool {
+  @turn * @turn * divisor * divisor > size * size * @longest_squared
+}
+
+type FloorSide = Int where 50 <= it <= 2500
+
+// The floor's outline wanders about near its first corner. As a saddle, the face can only be
+// accepted by its direction, which is straight up.
+test "backward triangles are excused just if they're small and thin, in a flat face or a bent one" (
+  floors: List<(GridFace, FloorSide, FloorSide)>,
+) {
+  for (detour, length, depth) in floors {
+    start = [(0, 0)] + detour.map(((x, y)) => (Int(x), Int(y))) + [(0, 0)]
+    triangles = exact_fan(start + [(length, 0), (length, depth), (0, depth)])
+    backward = triangles.filter(each => each.turn < 0)
+    is_small = 1000 * backward.sum(each => -each.turn) <= triangles.sum(each => each.turn.abs())
+    is_thin = not backward.any(each => each.is_wider(max(length, depth), divisor: 500))
+    for rise in [0, 2 * min(length, depth)] {
+      rest = [(length, 0, rise), (length, depth, 0), (0, depth, rise)]
+      expect folds(bent(start.map(((x, y)) => (x, y, 0)) + rest)) == not (is_small and is_thin)
+    }
+  }
+}
