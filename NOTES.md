@@ -5,15 +5,12 @@
    read back as the same 32-bit float, so 500000.09375 becomes 500000.1. `pack` takes those as written,
    and can find a spoiled triangle in them: (500000, 0), (500000.03125, 1), (500000.09375, 3) packs, but
    its printed text is refused. More digits would mend that, and change what `print` writes.
-2. Should the 0.1% for slivers excuse a real notch? A floor of 100 by 100 with a notch of 1 by 1 beside
-   its first corner packs with the notch filled in and two triangles turned over. A face that winds
-   around twice packs too, with triangles that overlap. Both could be refused as not convex.
-3. Should the allowance for rounding cover the digits that an exporter drops? A quad whose corners are
+2. Should the allowance for rounding cover the digits that an exporter drops? A quad whose corners are
    in a line, printed with six decimals, is refused as not convex about one time in five, which stops
    the whole pack. It could be kept, as a triangle with no area is.
-4. Should a last line with no ending get a warning? A model that's cut short in `f 1 2 34` can end
+3. Should a last line with no ending get a warning? A model that's cut short in `f 1 2 34` can end
    with `f 1 2 3`, and packs with that wrong corner. Many whole models have no last ending either.
-5. Should a name be refused for a control character outside ASCII, such as U+009B? Names may be in any
+4. Should a name be refused for a control character outside ASCII, such as U+009B? Names may be in any
    encoding, so today it isn't, and `print` passes it on to the terminal.
 
 ## Rules that must always hold
@@ -44,10 +41,10 @@
   `usemtl`, or after one with no name, have no material.
 - Lines end with LF or CR LF, though the last needn't. A UTF-8 byte-order mark at the start is skipped.
 - A backslash continues only `v`, `vt`, `vn`, `f`, `l` and `p`.
-- A face is accepted or refused by README.md's limit on bent and concave faces. The triangles that
-  face backward may add up to 0.1% of the face's area, as seen along the direction that they're
-  compared with. That's beyond what 32-bit floats explain, which is taken to be an error in each
+- In README.md's limits on bent and concave faces, areas are as seen along the direction that the
+  triangles are compared with, but widths are their own. The allowance for rounding is an error in each
   coordinate of 2^-23 of its size. If two triangles are the largest, the earlier one counts.
+- A face that winds around twice, with no triangle turned over, is packed as written.
 - Repeated triangles and those that are written with no area are kept. Positions that no face uses are
   dropped, and don't count toward the bounds or the model's size. A model with no faces is refused.
 - Of the faces that have a spoiled triangle, the one with the widest is named.

@@ -49,10 +49,14 @@ accepted if both of these hold:
 - The sum's length is at least a quarter of the triangles' total area. Below that, as in a slightly
   bent bow tie, the face has no clear direction.
 
-A face is also accepted if none of its triangles faces against the largest of them. Either way,
-slivers and rounding don't count, within the allowances in [NOTES.md](NOTES.md). Any other face
-stops the pack, and its line is named. That includes a flat concave face whose cut would turn a
-triangle over, unless the dent is so small that it passes for a sliver. Then it's filled in.
+A face is also accepted if none of its triangles faces against the largest of them. Either way, there
+are two allowances:
+- A backward triangle doesn't count if rounding to 32-bit floats wholly explains it.
+- The others pass for slivers if none is wider than 1/500 of the face's size, and what rounding doesn't
+  explain adds up to at most 0.1% of the face's area.
+
+Any other face stops the pack, and its line is named. That includes a flat concave face whose cut would
+turn a triangle over, unless the dent is within those allowances. Then it's filled in.
 
 So a square of a height map is accepted if its corners' heights differ by at most twice its side. A
 steeper one may be refused even though its triangles face up. Give such a face as two triangles.

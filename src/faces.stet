@@ -31,6 +31,9 @@ pub fn fan(corners: [Vertex]) -> List<Triangle> {
 // leaves a sliver that faces backward, which is allowed up to this share of the face's area.
 const sliver_share = 0.001
 
+// A triangle that's wider than its face's size over this is a real notch, however small its area.
+const sliver_divisor = 500.0
+
 // A face has a clear direction if its normals add up to at least this share of their lengths. It's
 // a hair under a quarter, so that rounded square roots can't refuse a face that's just on the
 // limit.
@@ -64,16 +67,40 @@ fn clear_direction(triangles: [Triangle]) -> Vec3<F64>? {
 
 // Whether the triangles face against a unit vector by more than slivers and rounding explain.
 fn faces_against(triangles: [Triangle], front: Vec3<F64>) -> Bool {
-  var area = 0.0, backward_area = 0.0
+  var area = 0.0, backward_area = 0.0, backward_width = 0.0
   for each in triangles {
     facing = normal_of(each).dot(front)
     area += facing.abs()
     if facing < 0.0 {
-      backward_area += max(-facing - rounding_error(each, front), 0.0)
+      unexplained = max(-facing - rounding_error(each, front), 0.0)
+      backward_area += unexplained
+
+      // An inexact `front` can tip a triangle that's at right angles to it a hair backward.
+      if unexplained > 1e-12 * normal_of(each).length() {
+        backward_width = max(backward_width, width_of(each))
+      }
     }
   }
 
   backward_area > sliver_share * area
+    or (backward_width > 0.0 and backward_width > size_of(triangles) / sliver_divisor)
+}
+
+// The longest side of the face's bounds.
+fn size_of(triangles: [Triangle]) -> F64 {
+  var low = point(triangles[0].a), high = low
+  for each in triangles {
+    for corner in [each.a, each.b, each.c] {
+      low = low.min(point(corner))
+      high = high.max(point(corner))
+    }
+  }
+
+  (high - low).max_abs_component()
+}
+
+fn width_of(triangle: Triangle) -> F64 {
+  geometry.width(point(triangle.a), point(triangle.b), point(triangle.c))
 }
 
 fn normal_of(triangle: Triangle) -> Vec3<F64> {

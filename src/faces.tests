@@ -271,10 +271,41 @@ test "backward triangles are excused just if they're small and thin, in a flat f
     triangles = exact_fan(start + [(length, 0), (length, depth), (0, depth)])
     backward = triangles.filter(each => each.turn < 0)
     is_small = 1000 * backward.sum(each => -each.turn) <= triangles.sum(each => each.turn.abs())
-    is_thin = not backward.any(each => each.is_wider(max(length, depth), divisor: 500))
     for rise in [0, 2 * min(length, depth)] {
+      size = max(max(length, depth), rise)
+      is_thin = not backward.any(each => each.is_wider(size, divisor: 500))
       rest = [(length, 0, rise), (length, depth, 0), (0, depth, rise)]
       expect folds(bent(start.map(((x, y)) => (x, y, 0)) + rest)) == not (is_small and is_thin)
     }
+  }
+}
+
+// The notch's backward triangle is as wide as the notch is deep, and covers far less than 0.1%.
+fn notched_floor(depth: F64) -> List<(F64, F64)> {
+  [(0.0, 0.0), (8.0, depth), (16.0, 0.0), (400.0, 0.0), (400.0, 500.0), (0.0, 500.0)]
+}
+
+test "a sliver may be 1/500 of the face's size wide, and no more" {
+  plane = each(planes)
+  scale = F64(2).powi(each(-100, 0, 100))
+  depth = each(1.0, 1.000001)
+  floor = notched_floor(depth).map(((x, y)) => (x * scale, y * scale))
+  expect folds(laid_out(floor, plane)) == (depth > 1.0)
+}
+
+test "a wider triangle is excused only if rounding explains all of it" {
+  // Rounding explains a dent of 2, and 0.1% of the area would cover 1.024 more.
+  low = 8_388_608.0
+  depth = each(2.0, 3.0)
+  expect folds(flat(dented_square(512.0, depth, low))) == (depth == 3.0)
+  expect folds(dented_saddle(512.0, depth, low)) == (depth == 3.0)
+}
+
+test "a wide triangle at right angles to the face's direction isn't backward" {
+  // The first two normals lie along x, and the last two cancel them out, though not in floats.
+  for step in 1..100 {
+    (b, c) = (vec3(0.0, 0.0001 * F64(step), 0.0), vec3(0.0, 0.7, 0.7))
+    across = vec3(1.0, 0.0, 0.0)
+    expect not folds([vec3(0.0, 0.0, 0.0), b, c, vec3(0.0, 0.1, 0.9), c + across, b + across])
   }
 }
