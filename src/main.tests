@@ -314,6 +314,19 @@ test "a large floor with a small notch is refused" with scenarios {
   with_tool(() => { expect pack_text(floor) == not_convex_at(9) })
 }
 
+test "a face whose corners are in a line, to six decimals, is cut as usual" with scenarios {
+  last = each("2.5 0.833333", "0.25 0.083333")
+  positions = "v 0 0 0\nv 1 0.333333 0\nv 3 1 0\nv {last} 0\n"
+  heading = "# 1 part, 4 vertices, 2 triangles, 16-bit indices\n\no part_1\n"
+  wider = "v 0 0 0\nv 1 0.332 0\nv 3 1 0\nv 2.5 0.832 0\n"
+  with_tool(() => {
+    expect pack_text(positions + "f 1 2 3 4\n") == CommandResult {}
+    expect run_command("print out")
+      == CommandResult { stdout: heading + positions + "f 1 2 3\nf 1 3 4\n" }
+    expect pack_text(wider + "f 1 2 3 4\n") == not_convex_at(5)
+  })
+}
+
 test "whatever fails, the output is the old file or the new one" with scenarios {
   with_tool(() => check_all_or_nothing("pack crate.obj -o out"))
 }
