@@ -309,3 +309,34 @@ test "a wide triangle at right angles to the face's direction isn't backward" {
     expect not folds([vec3(0.0, 0.0, 0.0), b, c, vec3(0.0, 0.1, 0.9), c + across, b + across])
   }
 }
+
+type Stops = List<u8> where 2 <= it.size <= 6
+
+test "corners along a line never fold, in any order, when they're printed to six decimals" (
+  stops: Stops,
+  slope: (i8, i8),
+  first: u8,
+) {
+  steps = [u8(0), 255] + stops
+  expect not folds(List.filled_by(steps.size, i => {
+    along = F64(steps[(i + first) % steps.size]) / 255.0
+    exact = vec3(1.0, F64(slope.0) / 21.0, F64(slope.1) / 21.0).scale(along)
+    exact.map(number => (number * 1e6).round() / 1e6)
+  }))
+}
+
+type Stretch = Int where 1 <= it <= 20_000
+
+test "a stretched face folds just if it winds both ways and still has a wide triangle" (
+  faces: List<(GridFace, Stretch)>,
+) {
+  for (face, stretch) in faces {
+    corners = face.map(((x, y)) => (x * stretch, Int(y)))
+    spans = corners.flat_map(a => corners.map(b => max(a.0 - b.0, a.1 - b.1)))
+    size = spans.max() else panic("it has corners")
+    triangles = exact_fan(corners)
+    has_area = triangles.any(each => each.is_wider(size, divisor: 10_000))
+    winds_both_ways = triangles.any(each => each.turn > 0) and triangles.any(each => each.turn < 0)
+    expect folds(bent(corners.map(((x, y)) => (x, y, 0)))) == (has_area and winds_both_ways)
+  }
+}
