@@ -5,12 +5,9 @@
    read back as the same 32-bit float, so 500000.09375 becomes 500000.1. `pack` takes those as written,
    and can find a spoiled triangle in them: (500000, 0), (500000.03125, 1), (500000.09375, 3) packs, but
    its printed text is refused. More digits would mend that, and change what `print` writes.
-2. Should the allowance for rounding cover the digits that an exporter drops? A quad whose corners are
-   in a line, printed with six decimals, is refused as not convex about one time in five, which stops
-   the whole pack. It could be kept, as a triangle with no area is.
-3. Should a last line with no ending get a warning? A model that's cut short in `f 1 2 34` can end
+2. Should a last line with no ending get a warning? A model that's cut short in `f 1 2 34` can end
    with `f 1 2 3`, and packs with that wrong corner. Many whole models have no last ending either.
-4. Should a name be refused for a control character outside ASCII, such as U+009B? Names may be in any
+3. Should a name be refused for a control character outside ASCII, such as U+009B? Names may be in any
    encoding, so today it isn't, and `print` passes it on to the terminal.
 
 ## Rules that must always hold

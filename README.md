@@ -61,6 +61,9 @@ turn a triangle over, unless the dent is within those allowances. Then it's fill
 So a square of a height map is accepted if its corners' heights differ by at most twice its side. A
 steeper one may be refused even though its triangles face up. Give such a face as two triangles.
 
+If none of a face's stored triangles is wider than 1/10,000 of the face's size, it counts as having no
+area. It's cut as usual, and is never refused as not convex.
+
 ## What's proved
 The proofs are against two descriptions that aren't part of the built program.
 [src/obj_spec.stet](src/obj_spec.stet) says what a model's lines mean, and
@@ -100,8 +103,9 @@ From the mesh to the file, and back:
   encoder's bytes reach the output.
 - Which models are accepted, and the message for each mistake in a model or fault in a file.
 - Which bent and concave faces are refused. The proofs keep each triangle's corners in order, but say
-  nothing of geometry. Small faces are compared with a model in integers. The quarter, and the
-  allowances for slivers and for rounding, are tested just inside and just outside their limits.
+  nothing of geometry. Small faces are compared with a model in integers. The quarter, the allowances
+  for slivers and for rounding, and what counts as no area are tested just inside and just outside
+  their limits.
 - That no model packs with a spoiled triangle, and that none whose bounds hold the origin is refused for
   one. Drawn models are compared with a model in integers, and each limit is tried from both sides.
 - That a part is divided only when the next triangle doesn't fit. The largest part that a test

@@ -34,6 +34,9 @@ const sliver_share = 0.001
 // A triangle that's wider than its face's size over this is a real notch, however small its area.
 const sliver_divisor = 500.0
 
+// A face counts as having no area if none of its triangles is wider than its size over this.
+const no_area_divisor = 10_000.0
+
 // A face has a clear direction if its normals add up to at least this share of their lengths. It's
 // a hair under a quarter, so that rounded square roots can't refuse a face that's just on the
 // limit.
@@ -47,10 +50,15 @@ pub fn is_folded(triangles: [Triangle]) -> Bool {
 
   largest = triangles.max_by(each => normal_of(each).length_squared()) else panic("it isn't empty")
   front = normal_of(largest).normalize() else return false  // With no area, nothing can turn over.
-  if not faces_against(triangles, front) { return false }
+  if not faces_against(triangles, front) or has_no_area(triangles) { return false }
 
   direction = clear_direction(triangles) else return true
   faces_against(triangles, direction)
+}
+
+fn has_no_area(triangles: [Triangle]) -> Bool {
+  limit = size_of(triangles) / no_area_divisor
+  triangles.all(each => width_of(each) <= limit)
 }
 
 // The direction of the sum of the triangles' normals, or none if they mostly cancel out.

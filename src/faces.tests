@@ -340,3 +340,11 @@ test "a stretched face folds just if it winds both ways and still has a wide tri
     expect folds(bent(corners.map(((x, y)) => (x, y, 0)))) == (has_area and winds_both_ways)
   }
 }
+
+test "a face has no area up to a width of 1/10,000 of its size, and no more" {
+  scale = F64(2).powi(each(-100, 0, 100))
+  width = each(1.0, 1.000001)
+  bow_tie = [(0.0, 0.0), (3000.0, 0.5), (10_000.0, 0.0), (7000.0, width)]
+  face = bow_tie.map(((x, y)) => (x * scale, y * scale))
+  expect folds(laid_out(face, each(planes))) == (width > 1.0)
+}
