@@ -5,10 +5,6 @@
    read back as the same 32-bit float, so 500000.09375 becomes 500000.1. `pack` takes those as written,
    and can find a spoiled triangle in them: (500000, 0), (500000.03125, 1), (500000.09375, 3) packs, but
    its printed text is refused. More digits would mend that, and change what `print` writes.
-2. Should a last line with no ending get a warning? A model that's cut short in `f 1 2 34` can end
-   with `f 1 2 3`, and packs with that wrong corner. Many whole models have no last ending either.
-3. Should a name be refused for a control character outside ASCII, such as U+009B? Names may be in any
-   encoding, so today it isn't, and `print` passes it on to the terminal.
 
 ## Rules that must always hold
 1. Every triangle appears exactly once, with its material and facing direction unchanged, within
@@ -36,7 +32,9 @@
 - A corner can only name what's defined above it. All of a face's corners need the same attributes.
 - A material's name is the rest of its line, byte for byte, even if that has a `#`. Faces before any
   `usemtl`, or after one with no name, have no material.
-- Lines end with LF or CR LF, though the last needn't. A UTF-8 byte-order mark at the start is skipped.
+- Names stay bytes, in any encoding. So a control character outside ASCII is kept, and `print` writes it.
+- Lines end with LF or CR LF, though the last needs no ending, and gets no warning. A UTF-8 byte-order
+  mark at the start is skipped.
 - A backslash continues only `v`, `vt`, `vn`, `f`, `l` and `p`.
 - In README.md's limits on bent and concave faces, areas are as seen along the direction that the
   triangles are compared with, but widths are their own. The allowance for rounding is an error in each

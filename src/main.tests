@@ -327,6 +327,17 @@ test "a face whose corners are in a line, to six decimals, is cut as usual" with
   })
 }
 
+test "a face that winds around twice is packed as written, and so is a name's U+009B"
+    with scenarios {
+  square = "v 0 0 0\nv 1 0 0\nv 1 1 0\nv 0 1 0\n"
+  triangles = "f 1 2 3\nf 1 3 4\nf 1 4 1\nf 1 1 2\nf 1 2 3\nf 1 3 4\n"
+  material = "usemtl a\u{9b}b\n"
+  with_tool(() => {
+    expect pack_text(square + material + "f 1 2 3 4 1 2 3 4\n") == CommandResult {}
+    expect run_command("print out").stdout.ends_with("{material}\no part_1\n{square}{triangles}")
+  })
+}
+
 test "whatever fails, the output is the old file or the new one" with scenarios {
   with_tool(() => check_all_or_nothing("pack crate.obj -o out"))
 }
