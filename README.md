@@ -21,7 +21,7 @@ are read.
 The exit code is 1 for a bad model or packed file, whose line or byte is named. It's 2 for a wrong
 command line, or a file that can't be read or written.
 
-A 425 MB model of 5 million triangles packs in about 2.5 seconds and 320 MB of memory.
+A 440 MB model of 5 million triangles packs in about 4.5 seconds and 360 MB of memory.
 
 ## Models far from the origin
 Here and below, a triangle's *width* is twice its area over its longest side. The *size* of a face, or
