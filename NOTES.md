@@ -1,10 +1,9 @@
 # Notes
 
 ## Open questions
-1. Should `print` write more digits for a mesh that's far from the origin? It writes the fewest that
-   read back as the same 32-bit float, so 500000.09375 becomes 500000.1. `pack` takes those as written,
-   and can find a spoiled triangle in them: (500000, 0), (500000.03125, 1), (500000.09375, 3) packs, but
-   its printed text is refused. More digits would mend that, and change what `print` writes.
+1. Should `--concave` pack a face that fails the rule of the quarter, though none of its usual triangles
+   faces backward? A unit square with two opposite corners raised by 2.75 is one. The ticket has it "cut
+   as today", which is taken to include today's verdict, so it's refused as too bent.
 
 ## Rules that must always hold
 1. Every triangle appears exactly once, with its material and facing direction unchanged, within
@@ -18,6 +17,12 @@
 7. A pack that fails leaves the old output as it was, and a pack never overwrites its own input. It can't
    know what file is behind a pipe, so `cat a | meshpack pack /dev/stdin -o a` does replace `a`.
 8. A model whose bounds hold the origin is never refused for a spoiled triangle.
+9. A recut face's triangles cover its outline exactly once, with none facing backward and no hole or
+   notch filled.
+10. Without `--concave`, no face is recut. With it, a face that isn't recut is cut or refused just as
+    it is without.
+11. Printing a file that `pack` made, and packing that with the same `--index-bits`, always gives the
+    same file, with or without `--concave`.
 
 ## Other rules
 - `v`, `vt`, `vn`, `f` and `usemtl` are read. `o`, `g`, `s`, `mg`, `mtllib`, `maplib` and `usemap` are
@@ -39,11 +44,16 @@
 - In README.md's limits on bent and concave faces, areas are as seen along the direction that the
   triangles are compared with, but widths are their own. The allowance for rounding is an error in each
   coordinate of 2^-23 of its size. If two triangles are the largest, the earlier one counts.
-- A face that winds around twice, with no triangle turned over, is packed as written.
+- A face that winds around twice, with no triangle turned over, is packed as written, even with
+  `--concave`.
+- With `--concave`, whether a triangle faces backward and whether an outline touches itself are judged
+  exactly, on the stored positions. A triangle at right angles to the face's direction isn't backward.
+- A face that `--concave` refuses gets one message, whether it crosses itself or is too bent.
 - Repeated triangles and those that are written with no area are kept. Positions that no face uses are
   dropped, and don't count toward the bounds or the model's size. A model with no faces is refused.
 - Of the faces that have a spoiled triangle, the one with the widest is named.
 - Faces of one material that have different attributes go in separate parts.
 - Within a group, triangles keep the model's order. Where a group is divided, a corner that two parts
   use is stored in both.
+- Only `print`'s positions ever get 64-bit digits. Normals, texture coordinates and `bounds` never do.
 - `bounds` and `print` refuse any file that `validate` does.
