@@ -39,7 +39,8 @@ model nearer the origin. It never moves the model itself, and it reports any oth
 model whose bounds hold the origin is never refused for this.
 
 `print` writes the fewest digits that give each stored number. Far from the origin, those can describe
-a spoiled triangle, so `pack` may refuse the printed text of a file that it made.
+a spoiled triangle. If they would, it writes every position of that file with the fewest digits that
+read back as the same 64-bit float, so `pack` accepts the text.
 
 ## Bent and concave faces
 A face is cut into triangles from its first corner, and needn't be flat. Add up the normals of its
@@ -111,7 +112,7 @@ From the mesh to the file, and back:
 - That a part is divided only when the next triangle doesn't fit. The largest part that a test
   packs has 1.1 million vertices, so the 32-bit limit itself is tried only on the decoder.
 - What `validate`, `bounds` and `print` write, and that printing a file which `pack` made, and packing
-  that with the same `--index-bits`, gives the same file again, unless it's refused as above.
+  that with the same `--index-bits`, gives the same file again.
 - That a pack recognizes its model under another name, and leaves the old output or the whole new
   one after a mistake, a crash or a power cut.
 

@@ -3,8 +3,8 @@ import random
 import server/scenarios {
   CommandResult, check_all_or_nothing, read_file, read_file_bytes, run_command, write_file,
 }
-import ./samples { packed, triangle, with_one_layout }
-import ./vertex { Triangle }
+import ./samples { numbered, packed, triangle, with_one_layout, xyz }
+import ./vertex { Triangle, Vertex }
 
 const crate: [u8] = embed "../examples/crate.obj"
 const one_face = "v 1 0 0\nv 2 0 0\nv 3 0 0\nf 1 2 3\n"
@@ -293,14 +293,77 @@ test "any other mistake is reported before a spoiled triangle" with scenarios {
   })
 }
 
-// This is the open question in NOTES.md. The corners are in a line, but not as they're printed.
-test "what print writes is refused if its short numbers make a spoiled triangle" with scenarios {
-  model = triangle_of("500000 0 0", "500000.03125 1 0", "500000.09375 3 0")
+// The corners are in a line, but not in the digits that are enough for 32-bit floats.
+const far_line = triangle_of("500000 0 0", "500000.03125 1 0", "500000.09375 3 0")
+
+test "print writes more digits if its short numbers would make a spoiled triangle" with scenarios {
   with_tool(() => {
-    expect pack_text(model) == CommandResult {}
+    expect pack_text(far_line) == CommandResult {}
+    file = read_file_bytes("out")
     printed = run_command("print out").stdout
-    expect printed.ends_with("v 500000 0 0\nv 500000.03 1 0\nv 500000.1 3 0\nf 1 2 3\n")
-    expect pack_text(printed) == spoiled_at(7)
+    expect printed == """
+      # 1 part, 3 vertices, 1 triangle, 16-bit indices
+
+      o part_1
+      v 500000 0 0
+      v 500000.03125 1 0
+      v 500000.09375 3 0
+      f 1 2 3
+
+      """
+    expect pack_text(printed) == CommandResult {}
+    expect read_file_bytes("out") == file
+  })
+}
+
+test "then every position gets more digits, and nothing else does" with scenarios {
+  other = "usemtl a\nv 500000 0.1 0\nvt 0.1 0.2\nvn 0.1 0.2 0.3\nf 4/1/1 4/1/1 4/1/1\n"
+  with_tool(() => {
+    expect pack_text(far_line + other) == CommandResult {}
+    printed = run_command("print out").stdout
+    expect printed.contains("v 500000 0.10000000149011612 0\nvt 0.1 0.2\nvn 0.1 0.2 0.3\n")
+    expect run_command("bounds out").stdout == "min 500000 0 0\nmax 500000.1 3 0\n"
+  })
+}
+
+test "print keeps its short numbers if the triangle is too thin to see" with scenarios {
+  with_tool(() => {
+    expect pack_text(far_line + "v 400000 0 0\nf 4 4 4\n") == CommandResult {}
+    expect run_command("print out").stdout.contains("v 500000.03 1 0\nv 500000.1 3 0\n")
+  })
+}
+
+test "a vertex that no triangle uses can't hide a spoiled triangle from print" with scenarios {
+  places = [xyz(500000.0, 0.0, 0.0), xyz(500000.03125, 1.0, 0.0), xyz(500000.09375, 3.0, 0.0)]
+  vertices = places.map(position => Vertex { position }) + [numbered(0)]
+  part = parts.Part.checked(vertices, [parts.Indices { a: 0, b: 1, c: 2 }]) else panic("they fit")
+  surface = Surface { material: [], layout: numbered(0).layout() }
+  with_tool(() => {
+    write_file("out", encoder.encode(Mesh.new(:short, [mesh.Group { surface, parts: [part] }])))
+    expect run_command("print out").stdout.contains("v 500000.09375 3 0\n")
+  })
+}
+
+test "at any distance, print keeps its short numbers just if they pack, and the file comes back" (
+  seed: u32,
+) with scenarios {
+  var rng = random.new(seed)
+  with_tool(() => {
+    for _ in 0..20 {
+      // Along each axis, the corners are within a few floats of each other.
+      starts = List.filled_by(3, _ => rng.below(0x7f00_0000) + rng.below(2) * 0x8000_0000)
+      corners = List.filled_by(3, _ => starts.map(bits => F32.from_bits(u32(bits + rng.below(4)))))
+      short = corners.map(at => "v {at[0]} {at[1]} {at[2]}\n").join("") + "f 1 2 3\n"
+      long = corners.map(at => "v {F64(at[0])} {F64(at[1])} {F64(at[2])}\n").join("") + "f 1 2 3\n"
+      wanted = if pack_text(short) == CommandResult {} { short } else { long }
+
+      expect pack_text(long) == CommandResult {}
+      file = read_file_bytes("out")
+      printed = run_command("print out").stdout
+      expect printed.lines().all(line => not line.starts_with("v ") or wanted.lines().has(line))
+      expect pack_text(printed) == CommandResult {}
+      expect read_file_bytes("out") == file
+    }
   })
 }
 

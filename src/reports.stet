@@ -1,8 +1,10 @@
 // Describes a mesh as text.
+import vectors { vec3 }
 import ./bounds { Bounds }
 import ./mesh { Mesh }
 import ./parts { Part }
-import ./vertex { Layout, Xyz }
+import ./rounding { Position }
+import ./vertex { Coordinate, Layout, Xyz }
 
 pub fn summary(mesh: Mesh) -> Text {
   parts = mesh.groups.sum(group => group.parts.size)
@@ -23,6 +25,7 @@ pub fn bounds_text(box: Bounds) -> Text { "min {xyz_text(box.low)}\nmax {xyz_tex
 // that with the same index width gives it again.
 pub fn write_obj<E>(mesh: Mesh, add: fn([u8]) fails E) {
   add("# {summary(mesh)}\n")
+  digits: Digits = if short_digits_spoil(mesh) { :long } else { :short }
   var written = Written {}, number = 0
   for group in mesh.groups {
     // Groups that have no material come first, so they never have to undo a `usemtl`.
@@ -33,18 +36,57 @@ pub fn write_obj<E>(mesh: Mesh, add: fn([u8]) fails E) {
     for part in group.parts {
       number += 1
       add("\no part_{number}\n")
-      write_part(part, group.surface.layout, edit written, add)
+      write_part(part, group.surface.layout, digits, edit written, add)
     }
   }
+}
+
+// The fewest digits that read back as the same 32-bit float, or as the same 64-bit one.
+type Digits = short | long
+
+// Whether `pack` would find a spoiled triangle if the positions were written with short digits.
+fn short_digits_spoil(mesh: Mesh) -> Bool {
+  // Unlike the mesh's bounds, these leave out any vertex that no triangle uses, as `pack` would.
+  var low = vec3(F64.infinity(), F64.infinity(), F64.infinity()), high = -low
+  var widest = 0.0
+  for group in mesh.groups {
+    for part in group.parts {
+      positions = part.vertices.map(each => with_short_digits(each.position))
+      for each in part.indices {
+        (a, b, c) = (positions[each.a], positions[each.b], positions[each.c])
+        widest = max(widest, rounding.turned_width(a, b, c))
+        for corner in [a, b, c] {
+          low = low.min(corner.stored.point())
+          high = high.max(corner.stored.point())
+        }
+      }
+    }
+  }
+
+  rounding.is_visible(widest, model_size: (high - low).max_abs_component())
+}
+
+fn with_short_digits(stored: Xyz) -> Position {
+  Position { written: vec3(read_back(stored.x), read_back(stored.y), read_back(stored.z)), stored }
+}
+
+fn read_back(number: Coordinate) -> F64 {
+  "{number.value()}".to_float() else panic("a finite float's text is a number")
 }
 
 // OBJ numbers each kind of attribute through the whole model, so this counts those of earlier
 // parts.
 type Written { positions: Int = 0, uvs: Int = 0, normals: Int = 0 }
 
-fn write_part<E>(part: Part, layout: Layout, edit written: Written, add: fn([u8]) fails E) {
+fn write_part<E>(
+  part: Part,
+  layout: Layout,
+  digits: Digits,
+  edit written: Written,
+  add: fn([u8]) fails E,
+) {
   for each in part.vertices {
-    add("v {xyz_text(each.position)}\n")
+    add("v {position_text(each.position, digits)}\n")
     if each.uv is some(uv) { add("vt {uv.u.value()} {uv.v.value()}\n") }
     if each.normal is some(normal) { add("vn {xyz_text(normal)}\n") }
   }
@@ -72,5 +114,13 @@ fn add_corner(edit line: Text, index: Int, layout: Layout, written: Written) {
   if layout.has_normal { line.add("/{written.normals + index + 1}") }
 }
 
-// Each number has the fewest digits that read back as the same float.
+fn position_text(position: Xyz, digits: Digits) -> Text {
+  point = position.point()
+  match digits {
+    :short => xyz_text(position)
+    :long => "{point.x} {point.y} {point.z}"
+  }
+}
+
+// Each number has the fewest digits that read back as the same 32-bit float.
 fn xyz_text(xyz: Xyz) -> Text { "{xyz.x.value()} {xyz.y.value()} {xyz.z.value()}" }

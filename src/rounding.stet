@@ -16,17 +16,23 @@ pub fn WidestTurned.new() -> WidestTurned { WidestTurned { width: 0.0, line: non
 // Looks at the triangles that `faces.fan` cuts the face into.
 pub fn WidestTurned.add_face(edit self, corners: [Position], line: Int) {
   for i in 2..corners.size {
-    (a, b, c) = (corners[0], corners[i - 1], corners[i])
-    if keeps_direction(a, b, c) { continue }
-
-    width = geometry.width(a.written, b.written, c.written)
+    width = turned_width(corners[0], corners[i - 1], corners[i])
     if width > @width { self = WidestTurned { width, line } }
   }
 }
 
 // The line of its face, unless the triangle is too thin to see in a model with these bounds.
 pub fn WidestTurned.spoiled_line(self, model: Bounds) -> Int? {
-  if @width > model.size() / 1e6 and @width > 1e-40 { @line } else { none }
+  if is_visible(@width, model.size()) { @line } else { none }
+}
+
+pub fn is_visible(width: F64, model_size: F64) -> Bool {
+  width > model_size / 1e6 and width > 1e-40
+}
+
+// The triangle's width as written if rounding flattens or turns it, and otherwise 0.
+pub fn turned_width(a: Position, b: Position, c: Position) -> F64 {
+  if keeps_direction(a, b, c) { 0.0 } else { geometry.width(a.written, b.written, c.written) }
 }
 
 // A hair under the cosine of 45°, so that rounded square roots can't refuse a turn that's just on
