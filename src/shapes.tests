@@ -1,4 +1,5 @@
 // Flat outlines on a grid, and a slow, plain judge of them and of their cuts.
+import random
 import ./sweep { Piece }
 
 pub type Spot = (Int, Int)
@@ -11,8 +12,13 @@ pub fn sides_of(shape: [Spot]) -> List<(Spot, Spot)> {
   List.filled_by(shape.size, i => (shape[i], shape[(i + 1) % shape.size]))
 }
 
+// 1 if the outline runs counterclockwise, and -1 if it runs clockwise.
+fn front_of(shape: [Spot]) -> Int {
+  sides_of(shape).sum(((from, to)) => turn((0, 0), from, to)).sign()
+}
+
 // Whether the spot is on the side, and isn't one of its ends.
-pub fn is_within(spot: Spot, side: (Spot, Spot)) -> Bool {
+fn is_within(spot: Spot, side: (Spot, Spot)) -> Bool {
   turn(side.0, side.1, spot) == 0 and (side.0 < spot < side.1 or side.1 < spot < side.0)
 }
 
@@ -46,7 +52,7 @@ pub fn count_flat(shape: [Spot], pieces: [Piece]) -> Int {
 pub fn expect_exact_cut(shape: [Spot], pieces: [Piece]) {
   expect pieces.size == shape.size - 2
 
-  front = sides_of(shape).sum(((from, to)) => turn((0, 0), from, to)).sign()
+  front = front_of(shape)
   triangles = pieces.map(each => [shape[each.a], shape[each.b], shape[each.c]])
   solid = triangles.filter(each => turn(each[0], each[1], each[2]) != 0)
   for i, one in solid {
@@ -63,4 +69,48 @@ pub fn expect_exact_cut(shape: [Spot], pieces: [Piece]) {
 
 fn shuts_out(triangle: [Spot], other: [Spot], front: Int) -> Bool {
   sides_of(triangle).any(((from, to)) => other.all(spot => turn(from, to, spot) * front <= 0))
+}
+
+// How many times the outline goes counterclockwise around a spot that isn't on it.
+fn winding(shape: [Spot], spot: Spot) -> Int {
+  sides_of(shape).sum(((from, to)) => {
+    Int(from < spot < to and turn(from, to, spot) > 0)
+      - Int(to < spot < from and turn(from, to, spot) < 0)
+  })
+}
+
+// A dented square with as many small holes as happen to fit. Each seam starts from any corner that
+// it can, so many share one, and in no particular order.
+pub fn with_holes(edit rng: random.Rng) -> List<Spot> {
+  size = rng.between(6, 20)
+  var shape: List<Spot> = [
+    (0, 0),
+    (size / 2, rng.below(size / 2)),
+    (size, 0),
+    (size, size),
+    (0, size),
+  ]
+  for _ in 0..rng.below(200) {
+    (x, y) = (rng.below(size), rng.below(size))
+    hole = List.filled_by(rng.between(3, 5), _ => (x + rng.below(4), y + rng.below(4)))
+    start = rng.below(shape.size)
+    if has_room(shape, hole, seam: (shape[start], hole[0])) {
+      clockwise = restarted(hole, first: 0, step: -front_of(hole))
+      shape = shape[..start + 1] + clockwise + [hole[0]] + shape[start..]
+    }
+  }
+
+  shape
+}
+
+fn has_room(shape: [Spot], hole: [Spot], seam: (Spot, Spot)) -> Bool {
+  if touches_itself(hole) { return false }
+
+  (old_sides, new_sides) = (sides_of(shape), sides_of(hole) + [seam])
+  sides = old_sides + new_sides
+  hole.all(spot => winding(shape, spot) == 1 and not shape.has(spot))
+    and shape.all(spot => winding(hole, spot) == 0)
+    and not new_sides.any(first => sides.any(second => cross(first, second)))
+    and not sides.any(side => hole.any(spot => is_within(spot, side)))
+    and not new_sides.any(side => shape.any(spot => is_within(spot, side)))
 }

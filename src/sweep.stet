@@ -6,19 +6,28 @@ import ./outline { Outline }
 // A triangle, as the places of its corners in the face.
 pub data Piece { a: Int, b: Int, c: Int }
 
-// Returns none if the outline crosses or touches itself.
+// Returns none if the outline crosses itself, or touches itself other than at repeats, along seams
+// and at shared corners. Where seams leave a point out of order, a side that arrives there is given
+// another of the corners at that point.
 pub fn cut(outline: Outline) -> List<Piece>? {
-  corners = List.filled_by(outline.size(), i => i)
-  var sweep = Sweep { outline, links: corners.map(corner => Link { corner }) }
-  for i, corner in corners { sweep.join(corner, corners[(i + 1) % corners.size]) }
+  all = List.filled_by(outline.size(), i => i)
+  corners = all.filter(corner => not is_repeated(outline, corner))
+  var sweep = Sweep { outline, links: all.map(corner => Link { corner }) }
+  for corner in corners { sweep.cut_repeats_after(corner) }
 
   in_order = corners.sorted_by(corner => outline.rank(corner))
   for stop in in_order.chunks_by(corner => outline.rank(corner)) {
-    if stop.size > 1 { return none }
     sweep.stop_at(stop) catch Tangled(_) { return none }
   }
 
+  // There are too few if seams or shared corners divide the inside.
+  if sweep.pieces.size != outline.size() - 2 { return none }
+
   take sweep.pieces
+}
+
+fn is_repeated(outline: Outline, corner: Int) -> Bool {
+  outline.rank(corner) == outline.rank((corner + 1) % outline.size())
 }
 
 type Tangled {}
@@ -46,6 +55,19 @@ type Sweep {
   pieces: List<Piece> = [],
 }
 
+// Joins the corner to the next that isn't repeated. Each repeat on the way gets a triangle of no
+// area.
+fn Sweep.cut_repeats_after(edit self, corner: Int) {
+  var next = (corner + 1) % @outline.size()
+  while is_repeated(@outline, next) {
+    repeat = (next + 1) % @outline.size()
+    @pieces.push(Piece { a: corner, b: next, c: repeat })
+    next = repeat
+  }
+
+  @join(corner, next)
+}
+
 // Moves the line past a point, given the corners that are there.
 fn Sweep.stop_at(edit self, corners: [Int]) {
   (low, high) = @ending_at(corners[0])
@@ -60,6 +82,8 @@ fn Sweep.stop_at(edit self, corners: [Int]) {
   around = starting + @sides[low..high].reversed()
   @sides.replace_range(low, high, starting)
   if @crosses_side_below(low) or @crosses_side_below(low + starting.size) { fail Tangled {} }
+
+  if corners.size > 1 { @untangle(around, point: @outline.rank(corners[0])) }
 
   is_inside_below = low % 2 == 1
   if is_inside_below {
@@ -96,7 +120,13 @@ fn Sweep.starting_at(self, corners: [Int]) -> List<Side> {
     if @is_left_of(corner, to) { found.push(Side { from: corner, to, latest: corner }) }
   }
 
-  found.sort_with((lower, upper) => @height_over(lower, @right_end(upper)) > 0)
+  found.sort_with((lower, upper) => {
+    height = @height_over(lower, @right_end(upper))
+
+    // A seam has the inside on both sides of it, so it's a ceiling with a floor on top.
+    height > 0 or (height == 0 and @is_floor(upper) and not @is_floor(lower))
+  })
+
   found
 }
 
@@ -109,6 +139,20 @@ fn Sweep.crosses_side_below(self, at: Int) -> Bool {
 
 fn Sweep.straddles(self, side: Side, other: Side) -> Bool {
   @height_over(other, side.from) * @height_over(other, side.to) < 0
+}
+
+// Seams that share a point can be written in any order. This pairs each side that leaves the point
+// with the next one around it, which arrives, so that each corner has a wedge of the inside to
+// itself.
+fn Sweep.untangle(edit self, around: [Side], point: Int) {
+  var pairs = List<(Int, Int)>()
+  for i, side in around {
+    if @outline.rank(side.from) == point {
+      pairs.push((@links[around[(i + 1) % around.size].to].previous, side.from))
+    }
+  }
+
+  for (from, to) in pairs { @join(from, to) }
 }
 
 // A corner that juts to the left divides the inside in two. This cuts from it to a link behind the

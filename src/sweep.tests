@@ -1,7 +1,7 @@
 import random
 import ./samples { xyz }
 import ./shapes {
-  Spot, count_flat, cross, crosses_itself, expect_exact_cut, restarted, touches_itself,
+  Spot, count_flat, cross, crosses_itself, expect_exact_cut, restarted, touches_itself, with_holes,
 }
 
 fn cut_of(shape: [Spot]) -> List<Piece>? {
@@ -48,5 +48,79 @@ test "a scribble gets the right verdict at each step of its untangling" (seed: u
         expect_right_verdict(shape)
       }
     }
+  }
+}
+
+test "holes are left open, from any first corner, and only a repeat makes a flat triangle" (
+  seed: u32,
+) {
+  var rng = random.new(seed)
+  var shape = with_holes(edit rng)
+  repeats = rng.below(4)
+  for _ in 0..repeats {
+    at = rng.below(shape.size)
+    shape.insert(at, shape[at])
+  }
+
+  for step in [1, -1] {
+    expect_cut(restarted(shape, first: rng.below(shape.size), step), flat_pieces: repeats)
+  }
+}
+
+const wall: List<Spot> = [(9, 0), (9, 9), (0, 9), (0, 0)]
+const high_window: List<Spot> = [(2, 5), (2, 7), (4, 7), (2, 5)]
+const low_window: List<Spot> = [(5, 2), (7, 4), (7, 2), (5, 2)]
+
+test "a seam may bend, and branch where it does" {
+  shape = wall + [(2, 2)] + high_window + [(2, 2)] + low_window + [(2, 2), (0, 0)]
+  expect_cut(restarted(shape, first: each(0..16), step: each(1, -1)))
+}
+
+test "where seams leave a point in order, each side keeps its own two corners" {
+  windows = high_window + [(0, 0)] + low_window + [(0, 0)]
+  shape = restarted(wall + windows, first: each(0..14), step: each(1, -1))
+  pieces = cut_of(shape) else panic("it wasn't cut")
+  drawn = pieces.flat_map(each => [(each.a, each.b), (each.b, each.c), (each.c, each.a)])
+  for i in 0..shape.size { expect drawn.has((i, (i + 1) % shape.size)) }
+}
+
+test "a hole that runs the wrong way, or lies where there's no face, isn't cut" {
+  large = [(1, 1), (1, 8), (8, 8), (8, 1), (1, 1)]
+  holes: List<List<Spot>> = [
+    high_window.reversed(),
+    large + high_window + [(1, 1)],
+    high_window.map(((x, y)) => (x - 9, y)),
+    high_window + [(0, 0)] + high_window,
+  ]
+
+  for hole in holes { expect cut_of(wall + hole + [(0, 0)]) is none }
+}
+
+test "seams that cross aren't cut, even if they do so at a corner" {
+  bend: List<Spot> = each([], [(4, 1)])
+  shape = wall
+    + [(3, 0)]
+    + bend
+    + low_window
+    + bend
+    + [(3, 0), (5, 0)]
+    + bend
+    + high_window
+    + bend
+    + [(5, 0)]
+  expect cut_of(shape) is none
+}
+
+test "an outline with holes gets the right verdict when a corner is moved" (seed: u32) {
+  var rng = random.new(seed)
+  shape = with_holes(edit rng)
+  for from in rng.sample(shape, 5) {
+    to = if rng.chance(0.5) {
+      shape[rng.below(shape.size)]
+    } else {
+      (from.0 + rng.between(-2, 2), from.1 + rng.between(-2, 2))
+    }
+
+    expect_right_verdict(shape.map(spot => if spot == from { to } else { spot }))
   }
 }
