@@ -1,6 +1,8 @@
 // Cuts a face into triangles.
 import vectors { Vec3, vec3 }
 import ./geometry
+import ./outline { Outline }
+import ./sweep { Piece }
 import ./vertex { Triangle, Vertex }
 
 spec fn has_edge(triangle: Triangle, from: Vertex, to: Vertex) -> Bool {
@@ -25,6 +27,64 @@ pub fn fan(corners: [Vertex]) -> List<Triangle> {
     b: corners[i + 1],
     c: corners[i + 2],
   })
+}
+
+// A face's new triangles, and where the corners of each are in the face.
+pub data Recut { triangles: List<Triangle>, pieces: List<Piece> }
+
+// Cuts a face along its outline, if its fan has a backward triangle. Returns none if it has none,
+// or if the face has no area, crosses itself or is too bent.
+pub fn recut(corners: [Vertex]) -> Recut? {
+  require corners.size >= 3
+  claim if result is some(found) { is_cut_of(found.triangles, corners) }
+
+  if has_no_area(fan(corners)) { return none }
+
+  seen = try Outline.of(corners.map(each => each.position))
+  if not fans_backward(seen) { return none }
+
+  pieces = try sweep.cut(seen)
+  triangles = pieces.map(at => Triangle { a: corners[at.a], b: corners[at.b], c: corners[at.c] })
+  if clear_direction(triangles) is none { return none }
+
+  // A side is lost if seams leave a point out of order, and the corners there differ.
+  if not keeps_sides(triangles, corners) { return none }
+
+  Recut { triangles, pieces }
+}
+
+// There are n - 2 triangles, made of the face's own corners, and no side is lost or reversed.
+spec fn is_cut_of(triangles: [Triangle], corners: [Vertex]) -> Bool {
+  triangles.size == corners.size - 2
+    and (every each in triangles {
+      corners.has(each.a) and corners.has(each.b) and corners.has(each.c)
+    })
+    and every i in 0..corners.size {
+      any each in triangles { has_edge(each, corners[i], corners[(i + 1) % corners.size]) }
+    }
+}
+
+fn fans_backward(seen: Outline) -> Bool {
+  for i in 2..seen.size() {
+    if seen.turn(0, i - 1, i) < 0 { return true }
+  }
+
+  false
+}
+
+fn keeps_sides(triangles: [Triangle], corners: [Vertex]) -> Bool {
+  var edges = Set<(Vertex, Vertex)>()
+  for each in triangles {
+    edges.add((each.a, each.b))
+    edges.add((each.b, each.c))
+    edges.add((each.c, each.a))
+  }
+
+  for i, corner in corners {
+    if not edges.has((corner, corners[(i + 1) % corners.size])) { return false }
+  }
+
+  true
 }
 
 // Modeling tools print few digits, so a corner on a straight side may land just inside it. That

@@ -1,5 +1,7 @@
 import math { tau }
-import ./samples { numbered, triangle, xyz }
+import random
+import ./samples { numbered, triangle, uv, xyz }
+import ./shapes { Spot, count_flat, expect_exact_cut, restarted, touches_itself, with_holes }
 
 test "a face is cut from its first corner" {
   expect fan([numbered(1), numbered(2), numbered(3)]) == [triangle(1, 2, 3)]
@@ -7,10 +9,11 @@ test "a face is cut from its first corner" {
     == [triangle(0, 1, 2), triangle(0, 2, 3), triangle(0, 3, 4)]
 }
 
-fn folds(points: [Vec3<F64>]) -> Bool {
-  corners = points.map(each => each.to_f32()).map(at => Vertex { position: xyz(at.x, at.y, at.z) })
-  is_folded(fan(corners))
+fn corners_at(points: [Vec3<F64>]) -> List<Vertex> {
+  points.map(each => each.to_f32()).map(at => Vertex { position: xyz(at.x, at.y, at.z) })
 }
+
+fn folds(points: [Vec3<F64>]) -> Bool { is_folded(fan(corners_at(points))) }
 
 fn flat(points: [(F64, F64)], z: F64 = 0.0) -> List<Vec3<F64>> {
   points.map(((x, y)) => vec3(x, y, z))
@@ -347,4 +350,86 @@ test "a face has no area up to a width of 1/10,000 of its size, and no more" {
   bow_tie = [(0.0, 0.0), (3000.0, 0.5), (10_000.0, 0.0), (7000.0, width)]
   face = bow_tie.map(((x, y)) => (x * scale, y * scale))
   expect folds(laid_out(face, each(planes))) == (width > 1.0)
+}
+
+fn is_recut(points: [Vec3<F64>]) -> Bool { recut(corners_at(points)) is not none }
+
+test "a flat face that never touches itself is recut just if its fan winds both ways" (
+  faces: List<GridFace>,
+  tilt: (i8, i8),
+) {
+  for face in faces {
+    shape = face.map(((x, y)) => (Int(x), Int(y)))
+    turns = exact_fan(shape).map(each => each.turn)
+    winds_both_ways = turns.any(turn => turn > 0) and turns.any(turn => turn < 0)
+    if not (winds_both_ways and touches_itself(shape)) {
+      expect is_recut(bent(shape.map(((x, y)) => (x, y, x * tilt.0 + y * tilt.1))))
+        == winds_both_ways
+    }
+  }
+}
+
+test "a face with holes is covered exactly once, in any plane and at any scale" (
+  seed: u32,
+  tilt: (i8, i8),
+) {
+  var rng = random.new(seed)
+  shape = restarted(with_holes(edit rng), first: rng.below(100), step: 2 * rng.below(2) - 1)
+  (up, scale) = (rng.below(3), F64(2).powi(rng.between(-149, 110)))
+  found = recut(corners_at(shape.map(((x, y)) => {
+    at = [F64(x), F64(y), F64(x * tilt.0 + y * tilt.1)]
+    vec3(at[up], at[(up + 1) % 3], at[(up + 2) % 3]).scale(scale)
+  })))
+
+  usual = List.filled_by(shape.size - 2, i => Piece { a: 0, b: i + 1, c: i + 2 })
+  expect_exact_cut(shape, found?.pieces else usual)
+  if found is some(new) { expect count_flat(shape, new.pieces) == 0 }
+}
+
+test "a notch is recut however small it is, even if rounding could explain it" {
+  plane = each(planes)
+  expect is_recut(laid_out(notched_floor(each(1.0, 1e-45)), plane))
+  expect not is_recut(laid_out(notched_floor(each(0.0, -1e-45)), plane))
+  expect is_recut(laid_out(dented_square(64.0, depth: 1.0, low: 8_388_608.0), plane))
+}
+
+test "a notch is recut even if 64-bit floats would lose it" {
+  depth = each(-1e-30, 0.0, 1e-30)
+  face = [(-1.0, -1.0), (0.0, depth), (1.0, 1.0), (-1.0, 1.0)]
+  expect is_recut(laid_out(face, each(planes))) == (depth > 0.0)
+}
+
+test "a face that counts as having no area isn't recut" {
+  width = each(1.0, 1.000001)
+  dart = [(0.0, 0.0), (3000.0, 0.25), (10_000.0, 0.0), (7000.0, width)]
+  expect is_recut(laid_out(dart, each(planes))) == (width > 1.0)
+}
+
+test "a bent face is recut if a triangle faces against its direction, but not if it's edge on" {
+  // The first triangle stands upright when the depth is 0, and the direction is straight up.
+  depth = each(0, 1)
+  face = [(0, 0, 0), (4, depth, 1), (8, 0, 0), (8, 8, 0), (4, 8, 1), (0, 8, 0)]
+  expect is_recut(bent(face)) == (depth == 1)
+}
+
+test "the rule of the quarter is judged on the new triangles" {
+  // This dart has only one cut. Its limit is a height of the square root of 15, or 3.872983.
+  height = each(387_298, 387_299)
+  dart = [(-100_000, -100_000, height), (0, 0, 0), (100_000, -100_000, height), (0, 100_000, 0)]
+  expect is_recut(bent(dart)) == (height == 387_298)
+
+  // A thin L's fan mostly cancels out.
+  expect is_recut(bent([(99, 0, 0), (99, 1, 0), (1, 1, 0), (1, 99, 0), (0, 99, 0), (0, 0, 0)]))
+}
+
+test "corners that share a position may differ, unless their seams are out of order" {
+  high: List<Spot> = [(0, 0), (2, 5), (2, 7), (4, 7), (2, 5)]
+  low: List<Spot> = [(0, 0), (5, 2), (7, 4), (7, 4), (7, 2), (5, 2)]
+  is_in_order = each(true, false)
+  shape = (if is_in_order { high + low } else { low + high }) + [(0, 0), (9, 0), (9, 9), (0, 9)]
+  plain = corners_at(bent(shape.map(((x, y)) => (x, y, 0))))
+  expect recut(plain) is not none
+
+  marked = List.filled_by(plain.size, i => Vertex { ..plain[i], uv: uv(F32(i), 0.0) })
+  expect (recut(marked) is not none) == is_in_order
 }
