@@ -123,8 +123,7 @@ test "a bent face with no clear direction, or a triangle against it, is refused"
   model = each(saddle("2.75"), bow_tie, dart)
   with_tool(() => {
     write_file("in", model)
-    expect run_command("pack in -o out")
-      == failed(1, "in:5: this face isn't convex, and cutting it would turn a triangle over")
+    expect run_command("pack in -o out") == not_convex_at(5)
   })
 }
 
@@ -363,12 +362,15 @@ test "at any distance, print keeps its short numbers just if they pack, and the 
       expect printed.lines().all(line => not line.starts_with("v ") or wanted.lines().has(line))
       expect pack_text(printed) == CommandResult {}
       expect read_file_bytes("out") == file
+      expect pack_concave(printed) == CommandResult {}
+      expect read_file_bytes("out") == file
     }
   })
 }
 
 fn not_convex_at(line: Int) -> CommandResult {
-  failed(1, "in:{line}: this face isn't convex, and cutting it would turn a triangle over")
+  harm = "cutting it would turn a triangle over"
+  failed(1, "in:{line}: this face isn't convex, and {harm}, so try --concave")
 }
 
 test "a large floor with a small notch is refused" with scenarios {
@@ -398,6 +400,82 @@ test "a face that winds around twice is packed as written, and so is a name's U+
   with_tool(() => {
     expect pack_text(square + material + "f 1 2 3 4 1 2 3 4\n") == CommandResult {}
     expect run_command("print out").stdout.ends_with("{material}\no part_1\n{square}{triangles}")
+  })
+}
+
+fn pack_concave(model: Str) -> CommandResult {
+  write_file("in", model)
+  run_command("pack in -o out --concave")
+}
+
+// An L-shaped floor, a wall with a window and a bent rock.
+const building =
+  "v 2 0 0\nv 2 1 0\nv 1 1 0\nv 1 2 0\nv 0 2 0\nv 0 0 0\nusemtl floor\nf 1 2 3 4 5 6\n"
+    + "v 2 0 3\nv 0 0 3\nv 0.5 0 1\nv 0.5 0 2\nv 1.5 0 2\nv 1.5 0 1\n"
+    + "usemtl wall\nf 6 1 7 8 6 9 10 11 12 9\n"
+    + "v 5 0 0\nv 6 0 1\nv 6 1 0\nv 5 1 3\nusemtl rock\nf 13 14 15 16\n"
+
+test "a building needs --concave, and what it prints doesn't" with scenarios {
+  with_tool(() => {
+    expect pack_text(building) == not_convex_at(8)
+    expect pack_concave(building) == CommandResult {}
+    expect run_command("validate out")
+      == CommandResult { stdout: "valid: 3 parts, 18 vertices, 14 triangles, 16-bit indices\n" }
+
+    file = read_file_bytes("out")
+    expect pack_text(run_command("print out").stdout) == CommandResult {}
+    expect read_file_bytes("out") == file
+  })
+}
+
+// Whether the first model, with --concave, gives the file that the second does without.
+fn packs_like(model: Str, plain: Str) -> Bool {
+  expect pack_text(plain) == CommandResult {}
+  wanted = read_file_bytes("out")
+  pack_concave(model) == CommandResult {} and read_file_bytes("out") == wanted
+}
+
+test "a recut face's triangles take its place, with their corners' attributes" with scenarios {
+  start = "v 0 0 0\nv 2 1 0\nv 4 0 0\nv 2 3 0\nvt 1\nvt 2\nvt 3\nvt 4\nf 4/4 4/1 4/2\n"
+  (dart, halves) = ("f 1/1 2/2 3/3 4/4\n", "f 4/4 1/1 2/2\nf 4/4 2/2 3/3\n")
+  end = "f 3/3 3/1 3/2\n"
+  with_tool(() => {
+    expect packs_like(start + dart + end, plain: start + halves + end)
+  })
+}
+
+test "--concave refuses a crossing, a hole that runs the wrong way, and a face that's too bent"
+    with scenarios {
+  crossed = "v 0 0 0\nv 4 0 0\nv 1 3 0\nv 2 3 0\nf 1 2 3 4\n"
+  no_direction = "v 0 0 0\nv 1 0 0\nv 0 1 0\nv 1 1 0\nf 1 2 3 4\n"
+  bent_dart = "v -1 -1 4\nv 0 0 0\nv 1 -1 4\nv 0 1 0\nf 1 2 3 4\n"
+  squares = "v 0 0 0\nv 4 0 0\nv 4 4 0\nv 0 4 0\nv 1 1 0\nv 3 1 0\nv 3 3 0\nv 1 3 0\n"
+  model =
+    each(crossed, no_direction, bent_dart, saddle("2.75"), squares + "f 2 3 4 1 5 6 7 8 5 1\n")
+  with_tool(() => {
+    line = model.count("\n")
+    expect pack_concave(model) == failed(1, "in:{line}: this face crosses itself or is too bent")
+    expect read_file("out") == "old"
+  })
+}
+
+test "a face that isn't recut packs as it does without --concave" with scenarios {
+  tiny_loop = "v 0 0 0\nv 2 1 0\nv 1 1 0\nv 3 0 0\nv 999 0 0\nv 0 999 0\nf 1 2 3 4 5 6\n"
+  twice_around = "v 0 0 0\nv 1 0 0\nv 1 1 0\nf 1 2 3 1 2 3\n"
+  in_a_line = "v 0 0 0\nv 1 0.333333 0\nv 3 1 0\nv 0.25 0.083333 0\nf 1 2 3 4\n"
+  model = each(crate.utf8_lossy(), saddle("2.7"), tiny_loop, twice_around, in_a_line)
+  with_tool(() => { expect packs_like(model, plain: model) })
+}
+
+test "spoiled triangles are judged on the cut that's stored, and on no other" with scenarios {
+  dart = "v 500003 5000010 0\nv 500001 5000000.3 0\nv 500002 5000000.7 0\nv 500000 5000000.2 0\n"
+  with_tool(() => {
+    expect pack_concave(dart + "f 1 2 3 4\n") == spoiled_at(5)
+
+    // Here rounding turns the fan's first triangle over, and the new cut leaves that one out.
+    floor = dart + "v 500000 5000010 0\nf 4 2 3 1 5\n"
+    expect pack_text(floor) == spoiled_at(6)
+    expect pack_concave(floor) == CommandResult {}
   })
 }
 

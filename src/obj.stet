@@ -22,7 +22,8 @@ pub table Mistake   | message: LogLine {
   too_few_corners   | "a face needs at least three corners"
   mixed_corners     | "the corners of a face have to have the same attributes"
   bad_line_or_point | "a line or a point can only list vertices, by number"
-  not_convex        | "this face isn't convex, and cutting it would turn a triangle over"
+  not_convex        | "this face isn't convex, and cutting it would turn a triangle over, so try --concave"
+  cannot_recut      | "this face crosses itself or is too bent"
   spoiled           | "rounding would spoil a triangle of this face, so move the model nearer the origin"
   unfinished        | "the model ends in the middle of a statement"
 }
@@ -30,6 +31,7 @@ pub table Mistake   | message: LogLine {
 pub data Error { line: Int, mistake: Mistake }
 
 pub type Reader {
+  may_recut: Bool,
   positions: List<Position> = [],
   normals: List<Xyz> = [],
   uvs: List<Uv> = [],
@@ -49,6 +51,7 @@ pub type Reader {
 
 pub spec fn Reader.context(self) -> Context {
   Context {
+    may_recut: @may_recut,
     positions: @positions.map(each => each.stored),
     normals: @normals,
     uvs: @uvs,
@@ -66,10 +69,10 @@ spec fn Reader.has_taken(self, step: Step, triangles: List<Triangle>?) -> Bool {
   }
 }
 
-pub fn Reader.new() -> Reader {
-  claim result.context() == Context {}
+pub fn Reader.new(may_recut: Bool) -> Reader {
+  claim result.context() == Context { may_recut }
 
-  Reader {}
+  Reader { may_recut }
 }
 
 pub fn Reader.read_line(edit self, line: [u8], on_face: fn(Surface, [Triangle])) {
@@ -167,12 +170,23 @@ fn Reader.read_face(edit self, arguments: [u8]) -> List<Triangle> {
   layout = corners[0].layout()
   if corners.any(corner => corner.layout() != layout) { fail Mistake.mixed_corners }
 
-  triangles = faces.fan(corners)
-  if faces.is_folded(triangles) { fail Mistake.not_convex }
-
   prove obj_spec.face(@context(), arguments.word_list()).corners == corners
-  @widest_turned.add_face(@face_positions, @line_number)
   @surface.layout = layout
+  if @may_recut and faces.recut(corners) is some(recut) {
+    for at in recut.pieces {
+      (a, b, c) = (@face_positions[at.a], @face_positions[at.b], @face_positions[at.c])
+      @widest_turned.add_triangle(a, b, c, @line_number)
+    }
+
+    return recut.triangles
+  }
+
+  triangles = faces.fan(corners)
+  if faces.is_folded(triangles) {
+    fail if @may_recut { Mistake.cannot_recut } else { Mistake.not_convex }
+  }
+
+  @widest_turned.add_fan(@face_positions, @line_number)
   triangles
 }
 

@@ -2,7 +2,7 @@ import ./samples { numbered, triangle, uv, xyz }
 
 // Returns each triangle with its material.
 fn read_all(model: Str) -> List<(Text, Triangle)> {
-  var reader = Reader.new(), found = List<(Text, Triangle)>()
+  var reader = Reader.new(may_recut: false), found = List<(Text, Triangle)>()
   for line in model.bytes.split('\n') {
     reader.read_line(line, (surface, triangles) => {
       for each in triangles { found.push((surface.material.utf8_lossy(), each)) }

@@ -1,15 +1,18 @@
 // What the lines of an OBJ model mean, as NOTES.md gives it. The reader is proved against this, so
 // it shares none of the reader's helpers: one slip mustn't change both sides.
-// It says which faces an accepted model has, and not every reason for refusing one.
+// The exception is `faces.recut`, since any of several cuts would do. Its own claim says what they
+// keep. This says which faces an accepted model has, and not every reason for refusing one.
+import ./faces
 import ./mesh { MaterialName, Surface }
 import ./vertex { Coordinate, Triangle, Uv, Vertex, Xyz }
 
 pub data Meaningless {}
 
-pub spec data Face { surface: Surface, corners: List<Vertex> }
+pub spec data Face { surface: Surface, corners: List<Vertex>, may_recut: Bool }
 
 // What a line needs to know of those above it.
 pub spec data Context {
+  may_recut: Bool,
   positions: List<Xyz> = [],
   normals: List<Xyz> = [],
   uvs: List<Uv> = [],
@@ -63,7 +66,11 @@ pub spec fn face(context: Context, words: [List<u8>]) -> Face fails Meaningless 
 
   corners = words.map(word => corner(context, word))
   material = MaterialName.of(in_memory(context.material)) else fail Meaningless {}
-  Face { surface: Surface { material, layout: corners[0].layout() }, corners }
+  Face {
+    surface: Surface { material, layout: corners[0].layout() },
+    corners,
+    may_recut: context.may_recut,
+  }
 }
 
 // A corner is v, v/vt, v//vn or v/vt/vn.
@@ -111,20 +118,27 @@ spec fn in_memory(bytes: [u8]) -> [u8] fails Meaningless {
   if bytes.size > Size.max_items() { fail Meaningless {} } else { bytes }
 }
 
-// A face is cut from its first corner, and each triangle has its corners in the face's order.
+// Unless it's recut, a face is cut from its first corner, and each triangle has its corners in the
+// face's order.
 pub spec fn Face.triangles(self) -> [Triangle] {
   opaque
+
+  if @may_recut
+      and 3 <= @corners.size <= Size.max_items()
+      and faces.recut(@corners) is some(recut) {
+    return recut.triangles
+  }
 
   range_list(2, max(@corners.size, 2))
     .map(i => Triangle { a: @corners[0], b: @corners[i - 1], c: @corners[i] })
 }
 
 // What some lines add up to.
-pub spec data Model { context: Context = Context {}, faces: List<Face> = [] }
+pub spec data Model { context: Context, faces: List<Face> = [] }
 
-pub spec fn model_of(lines: [List<u8>]) -> Model fails Meaningless {
-  last = lines.last() else return Model {}
-  earlier = model_of(lines[..lines.size - 1])
+pub spec fn model_of(lines: [List<u8>], may_recut: Bool) -> Model fails Meaningless {
+  last = lines.last() else return Model { context: Context { may_recut } }
+  earlier = model_of(lines[..lines.size - 1], may_recut)
   step = after_line(earlier.context, last)
   Model {
     context: step.context,
@@ -138,9 +152,10 @@ pub spec fn Model.triangles(self, surface: Surface) -> [Triangle] {
 }
 
 // One more line adds the triangles of its face, if it has one, to that face's surface and no other.
-pub proof fn one_more_line(lines: [List<u8>], line: [u8]) {
-  claim if model_of(lines) returns earlier and after_line(earlier.context, line) returns step {
-    model_of(lines + [line]) returns later
+pub proof fn one_more_line(lines: [List<u8>], line: [u8], may_recut: Bool) {
+  claim if model_of(lines, may_recut) returns earlier
+      and after_line(earlier.context, line) returns step {
+    model_of(lines + [line], may_recut) returns later
       and later.context == step.context
       and every surface: Surface {
         later.triangles(surface)

@@ -14,11 +14,13 @@ pub type WidestTurned { width: F64, line: Int? }
 pub fn WidestTurned.new() -> WidestTurned { WidestTurned { width: 0.0, line: none } }
 
 // Looks at the triangles that `faces.fan` cuts the face into.
-pub fn WidestTurned.add_face(edit self, corners: [Position], line: Int) {
-  for i in 2..corners.size {
-    width = turned_width(corners[0], corners[i - 1], corners[i])
-    if width > @width { self = WidestTurned { width, line } }
-  }
+pub fn WidestTurned.add_fan(edit self, corners: [Position], line: Int) {
+  for i in 2..corners.size { @add_triangle(corners[0], corners[i - 1], corners[i], line) }
+}
+
+pub fn WidestTurned.add_triangle(edit self, a: Position, b: Position, c: Position, line: Int) {
+  width = turned_width(a, b, c)
+  if width > @width { self = WidestTurned { width, line } }
 }
 
 // The line of its face, unless the triangle is too thin to see in a model with these bounds.
