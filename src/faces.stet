@@ -38,7 +38,7 @@ pub fn recut(corners: [Vertex]) -> Recut? {
   require corners.size >= 3
   claim if result is some(found) { is_cut_of(found.triangles, corners) }
 
-  if has_no_area(fan(corners)) { return none }
+  if surely_fans_forward(corners) or has_no_area(fan(corners)) { return none }
 
   seen = try Outline.of(corners.map(each => each.position))
   if not fans_backward(seen) { return none }
@@ -62,6 +62,30 @@ spec fn is_cut_of(triangles: [Triangle], corners: [Vertex]) -> Bool {
     and every i in 0..corners.size {
       any each in triangles { has_edge(each, corners[i], corners[(i + 1) % corners.size]) }
     }
+}
+
+// A quick test in floats, which spares convex faces the cost of an exact outline. It says no
+// whenever rounding leaves any doubt.
+fn surely_fans_forward(corners: [Vertex]) -> Bool {
+  if corners.size == 3 { return true }
+
+  a = point(corners[0])
+  var direction = vec3(0.0, 0.0, 0.0), scale = 0.0
+  for i in 2..corners.size {
+    (b, c) = (point(corners[i - 1]), point(corners[i]))
+    direction += geometry.normal(a, b, c)
+    scale += geometry.normal_scale(a, b, c)
+  }
+
+  // The sum rounds once for each triangle, and the two normals and their product 11 times more.
+  doubt = F64(corners.size + 11) * F64.epsilon() * scale
+  for i in 2..corners.size {
+    (b, c) = (point(corners[i - 1]), point(corners[i]))
+    is_sure = geometry.normal(a, b, c).dot(direction) >= doubt * geometry.normal_scale(a, b, c)
+    if not (is_sure or geometry.is_surely_a_line(a, b, c)) { return false }
+  }
+
+  true
 }
 
 fn fans_backward(seen: Outline) -> Bool {

@@ -433,3 +433,29 @@ test "corners that share a position may differ, unless their seams are out of or
   marked = List.filled_by(plain.size, i => Vertex { ..plain[i], uv: uv(F32(i), 0.0) })
   expect (recut(marked) is not none) == is_in_order
 }
+
+test "the quick test never passes a backward triangle, among numbers of very different sizes" (
+  seed: u32,
+) {
+  var rng = random.new(seed)
+  for _ in 0..200 {
+    sizes = List.filled_by(2, _ => F64(2).powi(rng.between(-149, 125)))
+    corners = corners_at(List.filled_by(rng.between(4, 5), _ => {
+      at = List.filled_by(3, _ => F64(rng.between(-1, 2)) * sizes[rng.below(2)])
+      vec3(at[0], at[1], at[2])
+    }))
+
+    seen = Outline.of(corners.map(each => each.position)) else continue
+    expect not (surely_fans_forward(corners) and fans_backward(seen))
+  }
+}
+
+test "the quick test passes a convex face with repeats and with corners in a line" (
+  tilt: (i8, i8),
+) {
+  diamond = [(0, 0), (1, 1), (3, 3), (3, 3), (1, 5), (0, 6), (-3, 3), (-1, 1)]
+  shape = restarted(diamond, first: each(0..8), step: 1)
+  expect surely_fans_forward(
+    corners_at(bent(shape.map(((x, y)) => (x, y, x * tilt.0 + y * tilt.1))))
+  )
+}

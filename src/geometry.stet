@@ -9,3 +9,22 @@ pub fn width(a: Vec3<F64>, b: Vec3<F64>, c: Vec3<F64>) -> F64 {
   longest = max((b - a).length(), max((c - b).length(), (a - c).length()))
   if longest == 0.0 { 0.0 } else { normal(a, b, c).length() / longest }
 }
+
+// The sizes of the six products in `normal`, added up. Its error is a few epsilons of this.
+pub fn normal_scale(a: Vec3<F64>, b: Vec3<F64>, c: Vec3<F64>) -> F64 {
+  (u, v) = ((b - a).abs(), (c - a).abs())
+  u.x * (v.y + v.z) + u.y * (v.z + v.x) + u.z * (v.x + v.y)
+}
+
+// Whether stored positions are exactly in a line. It says no if it can't subtract them exactly.
+pub fn is_surely_a_line(a: Vec3<F64>, b: Vec3<F64>, c: Vec3<F64>) -> Bool {
+  (u, v) = (b - a, c - a)
+  is_exact = a + u == b and b - u == a and a + v == c and c - v == a
+  is_exact
+    and exact_product(u.x, v.y) == exact_product(u.y, v.x)
+    and exact_product(u.y, v.z) == exact_product(u.z, v.y)
+    and exact_product(u.z, v.x) == exact_product(u.x, v.z)
+}
+
+// The rounded product, and what the rounding left out.
+fn exact_product(a: F64, b: F64) -> (F64, F64) { (a * b, a.mul_add(b, -(a * b))) }
