@@ -350,8 +350,10 @@ test "at any distance, print keeps its short numbers just if they pack, and the 
   with_tool(() => {
     for _ in 0..20 {
       // Along each axis, the corners are within a few floats of each other.
+      spread = 4 << rng.below(4)
       starts = List.filled_by(3, _ => rng.below(0x7f00_0000) + rng.below(2) * 0x8000_0000)
-      corners = List.filled_by(3, _ => starts.map(bits => F32.from_bits(u32(bits + rng.below(4)))))
+      corners =
+        List.filled_by(3, _ => starts.map(bits => F32.from_bits(u32(bits + rng.below(spread)))))
       short = corners.map(at => "v {at[0]} {at[1]} {at[2]}\n").join("") + "f 1 2 3\n"
       long = corners.map(at => "v {F64(at[0])} {F64(at[1])} {F64(at[2])}\n").join("") + "f 1 2 3\n"
       wanted = if pack_text(short) == CommandResult {} { short } else { long }

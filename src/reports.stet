@@ -46,24 +46,49 @@ type Digits = short | long
 
 // Whether `pack` would find a spoiled triangle if the positions were written with short digits.
 fn short_digits_spoil(mesh: Mesh) -> Bool {
-  // Unlike the mesh's bounds, these leave out any vertex that no triangle uses, as `pack` would.
-  var low = vec3(F64.infinity(), F64.infinity(), F64.infinity()), high = -low
   var widest = 0.0
   for group in mesh.groups {
+    for part in group.parts { widest = max(widest, widest_turned(part)) }
+  }
+
+  widest > 0.0 and rounding.is_visible(widest, model_size: drawn_size(mesh))
+}
+
+// The width of the widest triangle that short digits would turn, or 0 if it's too thin to matter.
+fn widest_turned(part: Part) -> F64 {
+  // Writing the numbers out and reading them back is slow, and few parts need it.
+  is_at_risk = part.indices.any(each => {
+    (a, b, c) = (part.vertices[each.a], part.vertices[each.b], part.vertices[each.c])
+    rounding.could_be_spoiled(a.position.point(), b.position.point(), c.position.point())
+  })
+
+  if not is_at_risk { return 0.0 }
+
+  positions = part.vertices.map(each => with_short_digits(each.position))
+  var widest = 0.0
+  for each in part.indices {
+    (a, b, c) = (positions[each.a], positions[each.b], positions[each.c])
+    widest = max(widest, rounding.turned_width(a, b, c))
+  }
+
+  widest
+}
+
+// Unlike the mesh's bounds, this leaves out any vertex that no triangle uses, as `pack` would.
+fn drawn_size(mesh: Mesh) -> F64 {
+  var low = vec3(F64.infinity(), F64.infinity(), F64.infinity()), high = -low
+  for group in mesh.groups {
     for part in group.parts {
-      positions = part.vertices.map(each => with_short_digits(each.position))
       for each in part.indices {
-        (a, b, c) = (positions[each.a], positions[each.b], positions[each.c])
-        widest = max(widest, rounding.turned_width(a, b, c))
-        for corner in [a, b, c] {
-          low = low.min(corner.stored.point())
-          high = high.max(corner.stored.point())
+        for index in [each.a, each.b, each.c] {
+          low = low.min(part.vertices[index].position.point())
+          high = high.max(part.vertices[index].position.point())
         }
       }
     }
   }
 
-  rounding.is_visible(widest, model_size: (high - low).max_abs_component())
+  (high - low).max_abs_component()
 }
 
 fn with_short_digits(stored: Xyz) -> Position {

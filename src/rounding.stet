@@ -37,6 +37,14 @@ pub fn turned_width(a: Position, b: Position, c: Position) -> F64 {
   if keeps_direction(a, b, c) { 0.0 } else { geometry.width(a.written, b.written, c.written) }
 }
 
+// Whether a stored triangle is thin enough to have come from a spoiled one. Rounding moves a corner
+// by less than an epsilon of the largest coordinate, which can't turn a triangle that's 8 times as
+// wide by 45°. Subnormal numbers can move by more, but only enough to turn what's too thin to see.
+pub fn could_be_spoiled(a: Vec3<F64>, b: Vec3<F64>, c: Vec3<F64>) -> Bool {
+  largest = a.abs().max(b.abs()).max(c.abs()).max_abs_component()
+  geometry.width(a, b, c) <= 8.0 * F64(F32.epsilon()) * largest
+}
+
 // A hair under the cosine of 45°, so that rounded square roots can't refuse a turn that's just on
 // the limit.
 const least_cosine = F64(0.5).sqrt() - 1e-14
