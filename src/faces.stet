@@ -59,9 +59,13 @@ spec fn is_cut_of(triangles: [Triangle], corners: [Vertex]) -> Bool {
     and (every each in triangles {
       corners.has(each.a) and corners.has(each.b) and corners.has(each.c)
     })
-    and every i in 0..corners.size {
-      any each in triangles { has_edge(each, corners[i], corners[(i + 1) % corners.size]) }
-    }
+    and has_every_side(triangles, corners)
+}
+
+spec fn has_every_side(triangles: [Triangle], corners: [Vertex]) -> Bool {
+  every i in 0..corners.size {
+    any each in triangles { has_edge(each, corners[i], corners[(i + 1) % corners.size]) }
+  }
 }
 
 // A quick test in floats, which spares convex faces the cost of an exact outline. It says no
@@ -97,8 +101,14 @@ fn fans_backward(seen: Outline) -> Bool {
 }
 
 fn keeps_sides(triangles: [Triangle], corners: [Vertex]) -> Bool {
+  claim if result { has_every_side(triangles, corners) }
+
   var edges = Set<(Vertex, Vertex)>()
   for each in triangles {
+    invariant every edge in edges {
+      any other in triangles { has_edge(other, edge.0, edge.1) }
+    }
+
     edges.add((each.a, each.b))
     edges.add((each.b, each.c))
     edges.add((each.c, each.a))

@@ -11,6 +11,8 @@ pub type Outline { points: List<Point>, ranks: List<Int> }
 
 // Returns none if the face has no direction.
 pub fn Outline.of(positions: [Xyz]) -> Outline? {
+  claim if result is some(seen) { seen.size() == positions.size }
+
   corners = as_integers(positions)
   direction = direction_of(corners)
   depth = try [0, 1, 2].max_by(axis => direction[axis].magnitude.bit_length())

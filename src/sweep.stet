@@ -10,6 +10,8 @@ pub data Piece { a: Int, b: Int, c: Int }
 // and at shared corners. Where seams leave a point out of order, a side that arrives there is given
 // another of the corners at that point.
 pub fn cut(outline: Outline) -> List<Piece>? {
+  claim if result is some(pieces) { pieces.size == outline.size() - 2 }
+
   all = List.filled_by(outline.size(), i => i)
   corners = all.filter(corner => not is_repeated(outline, corner))
   var sweep = Sweep { outline, links: all.map(corner => Link { corner }) }
