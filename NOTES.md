@@ -1,7 +1,11 @@
 # Notes
 
 ## Open questions
-1. Should `--concave` pack a face that fails the rule of the quarter, though none of its usual triangles
+1. Should a finely drawn face count as having no area? If all its sides are under 1/10,000 of its size,
+   so are the widths of its usual triangles. A round lake with more than about 31,000 evenly spaced
+   corners is like that. The ticket has such a face "cut as today", so even with `--concave` it's packed
+   with its bays filled in and triangles turned over. Judging the whole face's area would mend that.
+2. Should `--concave` pack a face that fails the rule of the quarter, though none of its usual triangles
    faces backward? A unit square with two opposite corners raised by 2.75 is one. The ticket has it "cut
    as today", which is taken to include today's verdict, so it's refused as too bent.
 
@@ -48,6 +52,8 @@
   `--concave`.
 - With `--concave`, whether a triangle faces backward and whether an outline touches itself are judged
   exactly, on the stored positions. A triangle at right angles to the face's direction isn't backward.
+- In a recut face, each position that's repeated straight away gives one triangle of no area. The last
+  corner of the run is the one whose normal and texture coordinate show.
 - A face that `--concave` refuses gets one message, whether it crosses itself or is too bent.
 - Repeated triangles and those that are written with no area are kept. Positions that no face uses are
   dropped, and don't count toward the bounds or the model's size. A model with no faces is refused.

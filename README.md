@@ -1,6 +1,6 @@
 # meshpack
 Packs a Wavefront OBJ model into vertex and index buffers that a renderer can use as they are. It
-cuts convex faces into triangles, merges identical corners, groups the triangles by material, and
+cuts faces into triangles, merges identical corners, groups the triangles by material, and
 divides any part that has too many vertices for the index width. [FORMAT.md](FORMAT.md) describes
 the file, in which every buffer is aligned to 16 bytes.
 
@@ -14,9 +14,9 @@ the file, in which every buffer is aligned to 16 bytes.
     max 1 1.5 1
     $ tmp/meshpack print tmp/crate.mesh > tmp/crate.obj
 
-`--index-bits` is 8, 16 (the default) or 32. `print` writes an OBJ model, with an object for each
-part. To use pipes, name /dev/stdin or /dev/stdout. [NOTES.md](NOTES.md) says which OBJ statements
-are read.
+`--index-bits` is 8, 16 (the default) or 32. `--concave` also packs concave faces, and faces with holes.
+`print` writes an OBJ model, with an object for each part. To use pipes, name /dev/stdin or
+/dev/stdout. [NOTES.md](NOTES.md) says which OBJ statements are read.
 
 The exit code is 1 for a bad model or packed file, whose line or byte is named. It's 2 for a wrong
 command line, or a file that can't be read or written.
@@ -43,9 +43,9 @@ a spoiled triangle. If they would, it writes every position of that file with th
 read back as the same 64-bit float, so `pack` accepts the text.
 
 ## Bent and concave faces
-A face is cut into triangles from its first corner, and needn't be flat. Add up the normals of its
-triangles, each as long as its triangle's area. That sum is the face's direction. The face is
-accepted if both of these hold:
+Unless `--concave` recuts it, a face is cut into triangles from its first corner. It needn't be flat.
+Add up the normals of its triangles, each as long as its triangle's area. That sum is the face's
+direction. The face is accepted if both of these hold:
 - No triangle faces against that direction.
 - The sum's length is at least a quarter of the triangles' total area. Below that, as in a slightly
   bent bow tie, the face has no clear direction.
@@ -65,6 +65,40 @@ steeper one may be refused even though its triangles face up. Give such a face a
 If none of a face's stored triangles is wider than 1/10,000 of the face's size, it counts as having no
 area. It's cut as usual, and is never refused as not convex.
 
+## Recutting with `--concave`
+A face's *outline* is its stored positions, in order, as seen along its direction. With `--concave`, a
+face is recut if any of its usual triangles faces against that direction, even one that the allowances
+excuse. A face that counts as having no area isn't. That includes any face whose sides are all under
+1/10,000 of its size.
+
+A recut face of n corners still gives n − 2 triangles, made of its own corners, which keep each of its
+sides and its winding. They cover the outline's inside exactly once, and none faces backward. If the
+outline never touches itself, each has some area. The same model always gives the same bytes.
+
+An outline may touch itself in these ways:
+- It may repeat a position straight away, or end by repeating its first.
+- It may have any number of holes. Each is reached along a seam through the face's inside, runs the
+  opposite way round, and is left back along the seam, by the same corners.
+- A seam may bend, start from another hole, or share a corner with others. Those can be written in any
+  order, unless the normal or texture coordinate at that position changes between them. Then they have
+  to be in their order around it.
+
+A face isn't recut if:
+- It has no direction, its outline crosses itself, or a hole runs the same way round as the outside.
+- A corner lies partway along another side, the outline doubles back outside the face, or it touches
+  itself so as to divide the inside.
+- Its new triangles fail the rule of the quarter. Only one cut is tried, and it may have long, thin
+  triangles, so a very rough face can fail though another cut would pass.
+
+Such a face gets the verdict that it would without the option. If that's a refusal, `pack` exits with 1,
+names its line, and says that it crosses itself or is too bent. Spoiled triangles are judged on the cut
+that's stored, and on no other.
+
+A face of 20,000 corners is packed or refused within 10 seconds, whatever its shape. The slowest that
+was tried takes a quarter of a second, though a jagged one of a million corners can take two minutes.
+Convex faces pack about as fast as without the option. A small face that's recut takes about six times
+as long as one that isn't.
+
 ## What's proved
 The proofs are against two descriptions that aren't part of the built program.
 [src/obj_spec.stet](src/obj_spec.stet) says what a model's lines mean, and
@@ -73,8 +107,11 @@ The proofs are against two descriptions that aren't part of the built program.
 From the model to the mesh:
 - If a model is accepted, its mesh draws the triangles of every face exactly once and nothing else,
   under the material that was last named, with the corners that the face names, in the same order.
-  So corners merge only if all their attributes match.
-- A face of n corners is cut into n − 2 triangles, which keep each of its sides and its winding.
+  So corners merge only if all their attributes match. For a recut face, those are the triangles that
+  the recutting gave. Without `--concave`, no face is recut.
+- A face of n corners is cut into n − 2 triangles of its own corners, which keep each of its sides, in
+  the same direction. For a recut face, the count and the sides are checked on every call, and a face
+  that fails isn't recut.
 - No part that the packer makes has the same vertex twice, or a vertex that no triangle uses.
 
 In every mesh, whether it was just packed or read from a file:
@@ -107,12 +144,15 @@ From the mesh to the file, and back:
   nothing of geometry. Small faces are compared with a model in integers. The quarter, the allowances
   for slivers and for rounding, and what counts as no area are tested just inside and just outside
   their limits.
+- Which faces are recut, and that their triangles cover the outline exactly once, face forward and have
+  some area. Every outline of five corners on a small grid, and drawn ones with holes, repeats and
+  crossings, go to a slow judge in integers. test/concave.py checks and times faces of 20,000 corners.
 - That no model packs with a spoiled triangle, and that none whose bounds hold the origin is refused for
   one. Drawn models are compared with a model in integers, and each limit is tried from both sides.
 - That a part is divided only when the next triangle doesn't fit. The largest part that a test
   packs has 1.1 million vertices, so the 32-bit limit itself is tried only on the decoder.
 - What `validate`, `bounds` and `print` write, and that printing a file which `pack` made, and packing
-  that with the same `--index-bits`, gives the same file again.
+  that with the same `--index-bits`, gives the same file again, with or without `--concave`.
 - That a pack recognizes its model under another name, and leaves the old output or the whole new
   one after a mistake, a crash or a power cut.
 

@@ -405,6 +405,17 @@ test "a face that counts as having no area isn't recut" {
   expect is_recut(laid_out(dart, each(planes))) == (width > 1.0)
 }
 
+// This is the first open question in NOTES.md. A fan's triangle is no wider than its outer side.
+test "an L whose sides are all under 1/10,000 of its size counts as having no area" {
+  floor = bent([(2, 0, 0), (2, 1, 0), (1, 1, 0), (1, 2, 0), (0, 2, 0), (0, 0, 0)])
+  steps = 11_000
+  fine = List.filled_by(6 * steps, i => {
+    floor[i / steps].mix(floor[(i / steps + 1) % 6], F64(i % steps) / F64(steps))
+  })
+
+  expect not is_recut(fine) and not folds(fine)
+}
+
 test "a bent face is recut if a triangle faces against its direction, but not if it's edge on" {
   // The first triangle stands upright when the depth is 0, and the direction is straight up.
   depth = each(0, 1)

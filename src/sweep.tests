@@ -124,3 +124,13 @@ test "an outline with holes gets the right verdict when a corner is moved" (seed
     expect_right_verdict(shape.map(spot => if spot == from { to } else { spot }))
   }
 }
+
+test "an outline isn't cut if it touches a side, doubles back outside, or divides its inside" {
+  shape: List<Spot> = each(
+    [(0, 0), (4, 0), (4, 4), (2, 0), (0, 4)],
+    [(0, 0), (4, 0), (6, 1), (4, 0), (0, 4)],
+    [(0, 0), (2, 2), (4, 0), (4, 4), (2, 2), (0, 4)],
+  )
+
+  expect cut_of(restarted(shape, first: each(0..6), step: each(1, -1))) is none
+}
