@@ -1,17 +1,18 @@
 # Notes
 
 ## Open questions
-1. Should a finely drawn face count as having no area? If all its sides are under 1/10,000 of its size,
-   so are the widths of its usual triangles. A round lake with more than about 31,000 evenly spaced
-   corners is like that. The ticket has such a face "cut as today", so even with `--concave` it's packed
-   with its bays filled in and triangles turned over. Judging the whole face's area would mend that.
-2. Should `--concave` pack a face that fails the rule of the quarter, though none of its usual triangles
-   faces backward? A unit square with two opposite corners raised by 2.75 is one. The ticket has it "cut
-   as today", which is taken to include today's verdict, so it's refused as too bent.
+1. Should a mirrored model's corners be reversed? The ticket for `--scale` doesn't say. Multiplying alone
+   would turn every triangle inside out when one or three factors are negative, which breaks rule 1. So
+   each triangle's last two corners are then swapped.
+2. Should a factor of 1 on only some axes leave those coordinates exactly as they are without `--scale`?
+   Rounding a 64-bit product can be one step away from rounding the text, as for 16777217.000000000001.
+   The ticket asks for the product, and also for rule 13, so only a scale of 1 on all three axes is
+   rounded from the text.
 
 ## Rules that must always hold
 1. Every triangle appears exactly once, with its material and facing direction unchanged, within
-   README.md's limits. No model packs with a spoiled triangle, and no model is ever moved.
+   README.md's limits. In a mirrored model, what faced outward still does. No model packs with a spoiled
+   triangle, and no model is ever moved, other than by `--scale`.
 2. Corners merge only when all their stored attributes match, so sharp edges and texture seams
    survive. Within a part, corners that do match are always merged.
 3. No index ever reaches beyond its own part's vertices.
@@ -27,6 +28,10 @@
     it is without.
 11. Printing a file that `pack` made, and packing that with the same `--index-bits`, always gives the
     same file, with or without `--concave`.
+12. A scaled model's stored positions are its own, multiplied by the factors and then rounded.
+13. `--scale 1` gives the same bytes, or the same refusal, as no `--scale`.
+14. A face never counts as having no area if its usual triangles' areas add up to more than 1/1,000 of
+    its size squared, however finely it's drawn.
 
 ## Other rules
 - `v`, `vt`, `vn`, `f` and `usemtl` are read. `o`, `g`, `s`, `mg`, `mtllib`, `maplib` and `usemap` are
@@ -36,6 +41,10 @@
 - A position's weight or color and a texture coordinate's depth aren't stored. A missing v is 0.
 - Numbers are rounded to 32-bit floats before corners are compared, and -0 becomes 0. Normals aren't
   normalized. An infinity, a NaN or a number that's too large is refused.
+- With `--scale`, a position or a normal only has to fit 32-bit floats once it's scaled, but it has to
+  even if no face uses it. A weight or a color isn't scaled, and has to fit as it's written.
+- A mirrored face is cut and judged with its corners in the model's order. Only then are its triangles
+  reversed.
 - A `#` starts a comment, but not between a decimal point and a capital letter. That's an infinity or
   a NaN as Visual C++ prints it, such as `1.#INF` or `-1.#IND00`.
 - A corner can only name what's defined above it. All of a face's corners need the same attributes.
@@ -55,6 +64,8 @@
 - In a recut face, each position that's repeated straight away gives one triangle of no area. The last
   corner of the run is the one whose normal and texture coordinate show.
 - A face that `--concave` refuses gets one message, whether it crosses itself or is too bent.
+- A face that's refused by the rule of the quarter, though none of its usual triangles faces backward, is
+  refused with `--concave` too. A unit square with two opposite corners raised by 2.75 is one.
 - Repeated triangles and those that are written with no area are kept. Positions that no face uses are
   dropped, and don't count toward the bounds or the model's size. A model with no faces is refused.
 - Of the faces that have a spoiled triangle, the one with the widest is named.
