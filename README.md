@@ -62,14 +62,16 @@ turn a triangle over, unless the dent is within those allowances. Then it's fill
 So a square of a height map is accepted if its corners' heights differ by at most twice its side. A
 steeper one may be refused even though its triangles face up. Give such a face as two triangles.
 
-If none of a face's stored triangles is wider than 1/10,000 of the face's size, it counts as having no
-area. It's cut as usual, and is never refused as not convex.
+A face counts as having no area if both of these hold of its usual triangles, as they're stored:
+- None is wider than 1/10,000 of the face's size.
+- Their areas, all counted as positive, add up to at most 1/1,000 of its size squared.
+
+Such a face is cut as usual, and is never refused as not convex.
 
 ## Recutting with `--concave`
 A face's *outline* is its stored positions, in order, as seen along its direction. With `--concave`, a
 face is recut if any of its usual triangles faces against that direction, even one that the allowances
-excuse. A face that counts as having no area isn't. That includes any face whose sides are all under
-1/10,000 of its size.
+excuse. A face that counts as having no area isn't.
 
 A recut face of n corners still gives n − 2 triangles, made of its own corners, which keep each of its
 sides and its winding. They cover the outline's inside exactly once, and none faces backward. If the

@@ -128,8 +128,10 @@ const sliver_share = 0.001
 // A triangle that's wider than its face's size over this is a real notch, however small its area.
 const sliver_divisor = 500.0
 
-// A face counts as having no area if none of its triangles is wider than its size over this.
-const no_area_divisor = 10_000.0
+// A face counts as having no area if none of its triangles is wider than its size over the first of
+// these, and together they cover at most its size squared over the second.
+const no_width_divisor = 10_000.0
+const no_area_divisor = 1000.0
 
 // A face has a clear direction if its normals add up to at least this share of their lengths. It's
 // a hair under a quarter, so that rounded square roots can't refuse a face that's just on the
@@ -151,8 +153,9 @@ pub fn is_folded(triangles: [Triangle]) -> Bool {
 }
 
 fn has_no_area(triangles: [Triangle]) -> Bool {
-  limit = size_of(triangles) / no_area_divisor
-  triangles.all(each => width_of(each) <= limit)
+  size = size_of(triangles)
+  triangles.all(each => width_of(each) <= size / no_width_divisor)
+    and triangles.sum(each => normal_of(each).length()) / 2.0 <= size * size / no_area_divisor
 }
 
 // The direction of the sum of the triangles' normals, or none if they mostly cancel out.

@@ -352,6 +352,16 @@ test "a face has no area up to a width of 1/10,000 of its size, and no more" {
   expect folds(laid_out(face, each(planes))) == (width > 1.0)
 }
 
+test "thin triangles have no area up to 1/1,000 of the face's size squared, and no more" {
+  // The face goes back and forth over one triangle. At a width of 0.5, each of the 40 covers 2,500.
+  scale = F64(2).powi(each(-100, 0, 100))
+  width = each(0.5, 0.500001)
+  low = (10_000.0 * scale, 0.0)
+  high = (10_000.0 * scale, width * scale)
+  face = [(0.0, 0.0), low] + [high, low].repeat(20)
+  expect folds(laid_out(face, each(planes))) == (width > 0.5)
+}
+
 fn is_recut(points: [Vec3<F64>]) -> Bool { recut(corners_at(points)) is not none }
 
 test "a flat face that never touches itself is recut just if its fan winds both ways" (
@@ -405,15 +415,15 @@ test "a face that counts as having no area isn't recut" {
   expect is_recut(laid_out(dart, each(planes))) == (width > 1.0)
 }
 
-// This is the first open question in NOTES.md. A fan's triangle is no wider than its outer side.
-test "an L whose sides are all under 1/10,000 of its size counts as having no area" {
+// A fan's triangle is no wider than its outer side.
+test "an L has area, even if its sides are all under 1/10,000 of its size" {
   floor = bent([(2, 0, 0), (2, 1, 0), (1, 1, 0), (1, 2, 0), (0, 2, 0), (0, 0, 0)])
   steps = 11_000
   fine = List.filled_by(6 * steps, i => {
     floor[i / steps].mix(floor[(i / steps + 1) % 6], F64(i % steps) / F64(steps))
   })
 
-  expect not is_recut(fine) and not folds(fine)
+  expect is_recut(fine) and folds(fine)
 }
 
 test "a bent face is recut if a triangle faces against its direction, but not if it's edge on" {

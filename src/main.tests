@@ -394,6 +394,14 @@ test "a face whose corners are in a line, to six decimals, is cut as usual" with
   })
 }
 
+test "a face is refused if its thin triangles add up to some area" with scenarios {
+  start = "v 0 0 0\nv 10000 0 0\nv 10000 0.875 0\nf 1 2"
+  with_tool(() => {
+    expect pack_text(start + " 3 2".repeat(11)) == CommandResult {}
+    expect pack_text(start + " 3 2".repeat(12)) == not_convex_at(4)
+  })
+}
+
 test "a face that winds around twice is packed as written, and so is a name's U+009B"
     with scenarios {
   square = "v 0 0 0\nv 1 0 0\nv 1 1 0\nv 0 1 0\n"

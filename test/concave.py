@@ -99,3 +99,14 @@ check([(x * 1e35, y * 1e35, 1e-45 if i % 2 else 1e30) for i, (x, y) in enumerate
 
 crossed = pack([(x, y, 0) for x, y in shore + [(1100, -0.1), (1200, 9), (1200, -9), (1100, 0.1)]])
 assert crossed.returncode == 1 and b"crosses itself" in crossed.stderr
+
+# Each side of this lake is under 1/10,000 of its size. A round pond that's as finely drawn is convex.
+angles = [math.tau * i / (2 * COUNT) for i in range(2 * COUNT)]
+smooth = [(*polar(1000 + 150 * math.cos(4 * angle), angle), 0) for angle in angles]
+assert max(map(math.dist, smooth, smooth[1:])) < 2300 / 10_000
+check(smooth)
+refused = run("pack", "face.obj", "-o", "face.mesh")
+assert refused.returncode == 1 and b"isn't convex" in refused.stderr
+
+assert pack([(*polar(1000, angle), 0) for angle in angles]).returncode == 0
+assert run("pack", "face.obj", "-o", "face.mesh").returncode == 0
