@@ -50,24 +50,24 @@ type Lines = ProofOnly<List<List<u8>>>
 fn with_line(lines: Lines, line: [u8]) -> Lines { proof_only(lines + [line]) }
 
 // A mesh, and the lines that it was made from.
-type Packed { mesh: Mesh, lines: Lines, may_recut: Bool }
+type Packed { mesh: Mesh, lines: Lines, options: obj.Options }
   // The lines don't end in the middle of a statement, and the mesh draws their faces.
-  claim model_of(@lines, @may_recut) returns model
+  claim model_of(@lines, @options) returns model
     and model.context.continued == []
     and draws(@mesh, model)
 
-fn read_model(model: cli.File, width: IndexWidth, may_recut: Bool) -> Packed {
-  claim if succeeds { result.mesh.width == width and result.may_recut == may_recut }
+fn read_model(model: cli.File, width: IndexWidth, options: obj.Options) -> Packed {
+  claim if succeeds { result.mesh.width == width and result.options == options }
 
-  var reader = obj.Reader.new(may_recut), packer = Packer.new(width)
+  var reader = obj.Reader.new(options), packer = Packer.new(width)
   var lines: Lines = proof_only([])
   io.reader(model.path()).each_line(line => {
     invariant packer.width == width
-    invariant model_of(lines, may_recut) returns so_far
+    invariant model_of(lines, options) returns so_far
       and reader.context() == so_far.context
       and every surface: Surface { packer.triangles(surface) == so_far.triangles(surface) }
 
-    proof obj_spec.one_more_line(lines, line, may_recut)
+    proof obj_spec.one_more_line(lines, line, options)
     lines = with_line(lines, line)
     reader.read_line(line, (surface, triangles) => packer.add(surface, triangles))
   })
@@ -84,10 +84,10 @@ fn read_model(model: cli.File, width: IndexWidth, may_recut: Bool) -> Packed {
 
   mesh = packer.finish()
   reader.check_rounding(bounds.of(mesh))
-  Packed { mesh, lines, may_recut }
+  Packed { mesh, lines, options }
 }
 
-fn pack(model: cli.File, out: Path, width: IndexWidth, may_recut: Bool) {
+fn pack(model: cli.File, out: Path, width: IndexWidth, options: obj.Options) {
   // The output isn't touched until the whole model has been read, or if it is the model.
   claim before io.save_or_print(path, _) {
     path == out and read_model returned _ and io.is_same_file(model.path(), out) returned false
@@ -96,16 +96,16 @@ fn pack(model: cli.File, out: Path, width: IndexWidth, may_recut: Bool) {
   // No file is changed in any other way.
   claim never uses files except [files.read, io.save_or_print]
 
-  // What's encoded is the mesh that was read, with the chosen index width and way of cutting faces.
+  // What's encoded is the mesh that was read, with the chosen index width and options.
   claim before encoder.encode(mesh) {
     mesh.width == width and any read_model(_, _, _) returned packed {
-      packed.mesh == mesh and packed.may_recut == may_recut
+      packed.mesh == mesh and packed.options == options
     }
   }
 
   if io.is_same_file(model.path(), out) { fail Failure.bad_command("--out is the model itself") }
 
-  packed = read_model(model, width, may_recut) catch obj.Error(e) {
+  packed = read_model(model, width, options) catch obj.Error(e) {
     fail Failure.bad_input("{model.text()}:{e.line}: {e.mistake.message}")
   }
 
@@ -126,7 +126,7 @@ fn run(command: Command) {
   match command {
     :pack(model, options) => {
       width = IndexWidth.with_bits(options.index_bits) else panic("the option was checked")
-      pack(model, options.out.path(), width, may_recut: options.concave)
+      pack(model, options.out.path(), width, obj.Options { may_recut: options.concave })
     }
     :validate(file) => print_line("valid: {reports.summary(read_mesh(file))}")
     :bounds(file) => print_line(reports.bounds_text(bounds.of(read_mesh(file))))

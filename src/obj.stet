@@ -1,16 +1,18 @@
 // Reads a Wavefront OBJ model a line at a time, and passes on the triangles of each face.
-import vectors { vec3 }
+import vectors { Vec3, vec3 }
 import ./bounds { Bounds }
 import ./faces
 import ./mesh { MaterialName, Surface }
 import ./obj_spec { Context, Step }
 import ./rounding { Position, WidestTurned }
+import ./scaling { Scale, unscaled }
 import ./vertex { Coordinate, Layout, Triangle, Uv, Vertex, Xyz }
 
 pub table Mistake   | message: LogLine {
   unknown_statement | "this statement isn't supported"
   bad_line_ending   | "lines have to end with LF or CR LF"
   bad_number        | "expected a number that fits a 32-bit float"
+  too_large         | "once it's scaled, a number here is too large for a 32-bit float"
   bad_position      | "a position needs x, y and z"
   bad_normal        | "a normal needs exactly three numbers"
   bad_uv            | "a texture coordinate needs one to three numbers"
@@ -30,8 +32,11 @@ pub table Mistake   | message: LogLine {
 
 pub data Error { line: Int, mistake: Mistake }
 
+// How the user wants the model read.
+pub data Options { may_recut: Bool = false, scale: Scale = unscaled }
+
 pub type Reader {
-  may_recut: Bool,
+  options: Options,
   positions: List<Position> = [],
   normals: List<Xyz> = [],
   uvs: List<Uv> = [],
@@ -51,7 +56,7 @@ pub type Reader {
 
 pub spec fn Reader.context(self) -> Context {
   Context {
-    may_recut: @may_recut,
+    options: @options,
     positions: @positions.map(each => each.stored),
     normals: @normals,
     uvs: @uvs,
@@ -69,10 +74,10 @@ spec fn Reader.has_taken(self, step: Step, triangles: List<Triangle>?) -> Bool {
   }
 }
 
-pub fn Reader.new(may_recut: Bool) -> Reader {
-  claim result.context() == Context { may_recut }
+pub fn Reader.new(options: Options) -> Reader {
+  claim result.context() == Context { options }
 
-  Reader { may_recut }
+  Reader { options }
 }
 
 pub fn Reader.read_line(edit self, line: [u8], on_face: fn(Surface, [Triangle])) {
@@ -137,8 +142,8 @@ fn Reader.read_statement(edit self, statement: [u8]) -> List<Triangle>? {
   keyword = keyword_of(statement)
   rest = statement[keyword.size..]
   match keyword {
-    "v" => @positions.push(parse_position(numbers_in(rest)))
-    "vn" => @normals.push(parse_normal(numbers_in(rest)))
+    "v" => @positions.push(parse_position(numbers_in(rest), @options.scale))
+    "vn" => @normals.push(parse_normal(numbers_in(rest), @options.scale))
     "vt" => @uvs.push(parse_uv(numbers_in(rest)))
     "f" => return @read_face(rest.cut('#').0)
     // Here # doesn't start a comment, or "Material #1" and "Material #2" would become one.
@@ -172,7 +177,7 @@ fn Reader.read_face(edit self, arguments: [u8]) -> List<Triangle> {
 
   prove obj_spec.face(@context(), arguments.word_list()).corners == corners
   @surface.layout = layout
-  if @may_recut and faces.recut(corners) is some(recut) {
+  if @options.may_recut and faces.recut(corners) is some(recut) {
     for at in recut.pieces {
       (a, b, c) = (@face_positions[at.a], @face_positions[at.b], @face_positions[at.c])
       @widest_turned.add_triangle(a, b, c, @line_number)
@@ -183,7 +188,7 @@ fn Reader.read_face(edit self, arguments: [u8]) -> List<Triangle> {
 
   triangles = faces.fan(corners)
   if faces.is_folded(triangles) {
-    fail if @may_recut { Mistake.cannot_recut } else { Mistake.not_convex }
+    fail if @options.may_recut { Mistake.cannot_recut } else { Mistake.not_convex }
   }
 
   @widest_turned.add_fan(@face_positions, @line_number)
@@ -241,8 +246,19 @@ fn numbers_in(rest: [u8]) -> [u8] {
 }
 
 // A weight or a color may follow, and isn't stored.
-fn parse_position(arguments: [u8]) -> Position {
-  claim if succeeds { result.stored == obj_spec.xyz(arguments.word_list()) }
+fn parse_position(arguments: [u8], scale: Scale) -> Position {
+  claim if succeeds {
+    result.stored == obj_spec.position(arguments.word_list(), scale)
+  }
+
+  if scale != unscaled {
+    numbers = parse_wide_numbers(arguments)
+    [x, y, z, ..] = numbers else fail Mistake.bad_position
+    if numbers[3..].any(extra => not F32(extra).is_finite()) { fail Mistake.bad_number }
+
+    written = scale.position(vec3(x, y, z))
+    return Position { written, stored: round_scaled(written) }
+  }
 
   [x, y, z, ..] = parse_numbers(arguments) else fail Mistake.bad_position
 
@@ -255,11 +271,24 @@ fn parse_position(arguments: [u8]) -> Position {
   Position { written: vec3(written[0], written[1], written[2]), stored: Xyz { x, y, z } }
 }
 
-fn parse_normal(arguments: [u8]) -> Xyz {
-  claim if succeeds { result == obj_spec.xyz(arguments.word_list()) }
+fn parse_normal(arguments: [u8], scale: Scale) -> Xyz {
+  claim if succeeds { result == obj_spec.normal(arguments.word_list(), scale) }
+
+  if scale != unscaled {
+    [x, y, z] = parse_wide_numbers(arguments) else fail Mistake.bad_normal
+    return round_scaled(scale.normal(vec3(x, y, z)))
+  }
 
   [x, y, z] = parse_numbers(arguments) else fail Mistake.bad_normal
   Xyz { x, y, z }
+}
+
+fn round_scaled(scaled: Vec3<F64>) -> Xyz {
+  Xyz {
+    x: Coordinate.from_float(F32(scaled.x)) else fail Mistake.too_large,
+    y: Coordinate.from_float(F32(scaled.y)) else fail Mistake.too_large,
+    z: Coordinate.from_float(F32(scaled.z)) else fail Mistake.too_large,
+  }
 }
 
 // A third number is a depth, and isn't stored.
@@ -280,4 +309,15 @@ fn parse_numbers(arguments: [u8]) -> List<Coordinate> {
   }
 
   arguments.words().map(word => Coordinate.parse(word) else fail Mistake.bad_number)
+}
+
+// A number that's going to be scaled is read as a 64-bit float, and needn't fit 32 bits yet.
+fn parse_wide_numbers(arguments: [u8]) -> List<F64> {
+  claim if succeeds {
+    result.size == arguments.word_list().size and every i, each in result {
+      identical(each, obj_spec.wide_number(arguments.word_list(), i))
+    }
+  }
+
+  arguments.words().map(word => word.to_float() else fail Mistake.bad_number)
 }

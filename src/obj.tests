@@ -1,8 +1,8 @@
 import ./samples { numbered, triangle, uv, xyz }
 
 // Returns each triangle with its material.
-fn read_all(model: Str) -> List<(Text, Triangle)> {
-  var reader = Reader.new(may_recut: false), found = List<(Text, Triangle)>()
+fn read_all(model: Str, options: Options = Options {}) -> List<(Text, Triangle)> {
+  var reader = Reader.new(options), found = List<(Text, Triangle)>()
   for line in model.bytes.split('\n') {
     reader.read_line(line, (surface, triangles) => {
       for each in triangles { found.push((surface.material.utf8_lossy(), each)) }
@@ -162,4 +162,75 @@ test "a face that can't be cut without turning a triangle over is refused" {
   dart = "v 0 0 0\nv 2 1 0\nv 4 0 0\nv 2 3 0\n"
   expect read_all(dart + "f 1 2 3 4") fails Error { line: 5, mistake: :not_convex }
   expect read_all(dart + "f 2 3 4 1").size == 2
+}
+
+fn scaled_by(factors: Str) -> Options {
+  Options { scale: Scale.read(factors) else panic("a test's factors are wrong") }
+}
+
+fn scaled_position(numbers: Str, factors: Str) -> Xyz {
+  read_all("v {numbers}\nf 1 1 1", scaled_by(factors))[0].1.a.position
+}
+
+fn scaled_normal(numbers: Str, factors: Str) -> Xyz? {
+  read_all("v 0 0 0\nvn {numbers}\nf 1//1 1//1 1//1", scaled_by(factors))[0].1.a.normal
+}
+
+test "a position is multiplied before it's rounded" {
+  expect scaled_position("1 2 3", "-2,0.5,-10") == xyz(-2.0, 1.0, -30.0)
+  expect scaled_position("0 -0 1e-40", "-1e-9") == xyz(0.0, 0.0, 0.0)
+
+  // None of these would survive being rounded first.
+  expect scaled_position("16777217 1e39 1e-50", "3,0.001,1e9") == xyz(50331652.0, 1e36, 1e-41)
+}
+
+test "a scale of 1 rounds from the text, and any other rounds the 64-bit product" {
+  above_a_tie = "16777217.000000000001 0 0"
+  expect scaled_position(above_a_tie, each("1", "1,1,1")) == xyz(16777218.0, 0.0, 0.0)
+  expect scaled_normal(above_a_tie, each("1", "1,1,1")) == xyz(16777218.0, 0.0, 0.0)
+  expect scaled_position(above_a_tie, "1,1,2") == xyz(16777216.0, 0.0, 0.0)
+}
+
+test "a normal is divided, and brought back to its length, however long or short" {
+  expect scaled_normal("3 4 0", "-9,16,-1") == xyz(-4.0, 3.0, 0.0)
+  expect scaled_normal("0 0 2", "0.001") == xyz(0.0, 0.0, 2.0)
+  expect scaled_normal("0 3e38 0", "-1e-9") == xyz(0.0, -3e38, 0.0)
+  expect scaled_normal("1e-45 0 0", "1e9") == xyz(1e-45, 0.0, 0.0)
+  expect scaled_normal(each("0 0 0", "1e-160 0 0", "1e-300 0 0"), each("1e9", "-1e-9"))
+    == xyz(0.0, 0.0, 0.0)
+}
+
+test "a texture coordinate, a weight and a color aren't scaled" {
+  model = "v 1 2 3 {each("1e38", "1e38 1e38 1e38")}\nvt 0.5 3\nf 1/1 1/1 1/1"
+  expect read_all(model, scaled_by("10"))[0].1.a
+    == Vertex { position: xyz(10.0, 20.0, 30.0), uv: uv(0.5, 3.0) }
+}
+
+test "what becomes too large is reported with its line, even if no face uses it" {
+  (line, factors) = each(
+    ("v 1e38 0 0", "10"),
+    ("v 0 1e30 0", "1,-1e9,1"),
+    ("v 0 0 1e305", "1e9"),
+    ("vn 3e38 3e38 0", "1,1000,1"),
+    ("vn 0 1e150 0", "1e-9"),
+    ("vn 0 0 1e305", "1e-9"),
+  )
+
+  expect read_all("v 0 0 0\n{line}", scaled_by(factors)) fails Error {
+    line: 2,
+    mistake: :too_large,
+  }
+}
+
+test "scaling lets no other mistake through" {
+  half = scaled_by("0.5")
+  for number in non_numbers + ["1e999"] {
+    for line in ["v 1 2 {number}", "vn 1 2 {number}", "v 1 2 3 {number}"] {
+      expect read_all(line, half) fails Error { line: 1, mistake: :bad_number }
+    }
+  }
+
+  expect read_all("v 1 2 3 4e38", half) fails Error { line: 1, mistake: :bad_number }
+  expect read_all("v 1 2", half) fails Error { line: 1, mistake: :bad_position }
+  expect read_all(each("vn 1 2", "vn 1 2 3 4"), half) fails Error { line: 1, mistake: :bad_normal }
 }

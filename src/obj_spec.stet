@@ -1,18 +1,22 @@
 // What the lines of an OBJ model mean, as NOTES.md gives it. The reader is proved against this, so
 // it shares none of the reader's helpers: one slip mustn't change both sides.
-// The exception is `faces.recut`, since any of several cuts would do. Its own claim says what they
-// keep. This says which faces an accepted model has, and not every reason for refusing one.
+// One exception is `faces.recut`, since any of several cuts would do. Its own claim says what they
+// keep. The other is `Scale.normal`, since several orders of its arithmetic would do.
+// This says which faces an accepted model has, and not every reason for refusing one.
+import vectors { vec3 }
 import ./faces
 import ./mesh { MaterialName, Surface }
+import ./obj { Options }
+import ./scaling { Scale }
 import ./vertex { Coordinate, Triangle, Uv, Vertex, Xyz }
 
 pub data Meaningless {}
 
-pub spec data Face { surface: Surface, corners: List<Vertex>, may_recut: Bool }
+pub spec data Face { surface: Surface, corners: List<Vertex>, options: Options }
 
 // What a line needs to know of those above it.
 pub spec data Context {
-  may_recut: Bool,
+  options: Options,
   positions: List<Xyz> = [],
   normals: List<Xyz> = [],
   uvs: List<Uv> = [],
@@ -43,8 +47,8 @@ pub spec fn after_statement(context: Context, statement: [u8]) -> Step fails Mea
   words = rest.cut('#').0.word_list()
   var next = context
   match keyword(statement) {
-    "v" => next.positions += [xyz(words)]
-    "vn" => next.normals += [xyz(words)]
+    "v" => next.positions += [position(words, context.options.scale)]
+    "vn" => next.normals += [normal(words, context.options.scale)]
     "vt" => next.uvs += [uv(words)]
     "usemtl" => next.material = rest.trim()
     "f" => return Step { context, face: face(context, words) }
@@ -69,7 +73,7 @@ pub spec fn face(context: Context, words: [List<u8>]) -> Face fails Meaningless 
   Face {
     surface: Surface { material, layout: corners[0].layout() },
     corners,
-    may_recut: context.may_recut,
+    options: context.options,
   }
 }
 
@@ -97,7 +101,28 @@ pub spec fn index(digits: [u8], count: Int) -> Int fails Meaningless {
   fail Meaningless {}
 }
 
-pub spec fn xyz(words: [List<u8>]) -> Xyz fails Meaningless {
+// Each coordinate is multiplied by its factor in 64-bit floats, and then rounded.
+pub spec fn position(words: [List<u8>], scale: Scale) -> Xyz fails Meaningless {
+  if is_one(scale) { return xyz(words) }
+
+  Xyz {
+    x: rounded(wide_number(words, 0) * scale.x),
+    y: rounded(wide_number(words, 1) * scale.y),
+    z: rounded(wide_number(words, 2) * scale.z),
+  }
+}
+
+pub spec fn normal(words: [List<u8>], scale: Scale) -> Xyz fails Meaningless {
+  if is_one(scale) { return xyz(words) }
+
+  turned = scale.normal(vec3(wide_number(words, 0), wide_number(words, 1), wide_number(words, 2)))
+  Xyz { x: rounded(turned.x), y: rounded(turned.y), z: rounded(turned.z) }
+}
+
+// Then numbers are rounded straight from their text.
+spec fn is_one(scale: Scale) -> Bool { scale.x == 1.0 and scale.y == 1.0 and scale.z == 1.0 }
+
+spec fn xyz(words: [List<u8>]) -> Xyz fails Meaningless {
   Xyz { x: number(words, 0), y: number(words, 1), z: number(words, 2) }
 }
 
@@ -113,6 +138,15 @@ pub spec fn number(words: [List<u8>], at: Int) -> Coordinate fails Meaningless {
   Coordinate.parse(in_memory(word)) else fail Meaningless {}
 }
 
+pub spec fn wide_number(words: [List<u8>], at: Int) -> F64 fails Meaningless {
+  word = words.get(at) else fail Meaningless {}
+  in_memory(word).to_float() else fail Meaningless {}
+}
+
+spec fn rounded(value: F64) -> Coordinate fails Meaningless {
+  Coordinate.from_float(F32(value)) else fail Meaningless {}
+}
+
 // A proof's lists have no limit, but those that are passed to code do.
 spec fn in_memory(bytes: [u8]) -> [u8] fails Meaningless {
   if bytes.size > Size.max_items() { fail Meaningless {} } else { bytes }
@@ -123,7 +157,7 @@ spec fn in_memory(bytes: [u8]) -> [u8] fails Meaningless {
 pub spec fn Face.triangles(self) -> [Triangle] {
   opaque
 
-  if @may_recut
+  if @options.may_recut
       and 3 <= @corners.size <= Size.max_items()
       and faces.recut(@corners) is some(recut) {
     return recut.triangles
@@ -136,9 +170,9 @@ pub spec fn Face.triangles(self) -> [Triangle] {
 // What some lines add up to.
 pub spec data Model { context: Context, faces: List<Face> = [] }
 
-pub spec fn model_of(lines: [List<u8>], may_recut: Bool) -> Model fails Meaningless {
-  last = lines.last() else return Model { context: Context { may_recut } }
-  earlier = model_of(lines[..lines.size - 1], may_recut)
+pub spec fn model_of(lines: [List<u8>], options: Options) -> Model fails Meaningless {
+  last = lines.last() else return Model { context: Context { options } }
+  earlier = model_of(lines[..lines.size - 1], options)
   step = after_line(earlier.context, last)
   Model {
     context: step.context,
@@ -152,10 +186,10 @@ pub spec fn Model.triangles(self, surface: Surface) -> [Triangle] {
 }
 
 // One more line adds the triangles of its face, if it has one, to that face's surface and no other.
-pub proof fn one_more_line(lines: [List<u8>], line: [u8], may_recut: Bool) {
-  claim if model_of(lines, may_recut) returns earlier
+pub proof fn one_more_line(lines: [List<u8>], line: [u8], options: Options) {
+  claim if model_of(lines, options) returns earlier
       and after_line(earlier.context, line) returns step {
-    model_of(lines + [line], may_recut) returns later
+    model_of(lines + [line], options) returns later
       and later.context == step.context
       and every surface: Surface {
         later.triangles(surface)
