@@ -183,7 +183,7 @@ fn Reader.read_face(edit self, arguments: [u8]) -> List<Triangle> {
       @widest_turned.add_triangle(a, b, c, @line_number)
     }
 
-    return recut.triangles
+    return facing_outward(recut.triangles, @options.scale)
   }
 
   triangles = faces.fan(corners)
@@ -192,7 +192,15 @@ fn Reader.read_face(edit self, arguments: [u8]) -> List<Triangle> {
   }
 
   @widest_turned.add_fan(@face_positions, @line_number)
-  triangles
+  facing_outward(triangles, @options.scale)
+}
+
+// A mirror turns every triangle inside out, and swapping two of its corners turns it back.
+fn facing_outward(take triangles: List<Triangle>, scale: Scale) -> List<Triangle> {
+  claim result == obj_spec.wound(old triangles, scale)
+
+  if not scale.is_mirror() { return triangles }
+  triangles.map(each => Triangle { a: each.a, b: each.c, c: each.b })
 }
 
 // This also leaves their positions in `face_positions`.

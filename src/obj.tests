@@ -1,3 +1,4 @@
+import ./geometry
 import ./samples { numbered, triangle, uv, xyz }
 
 // Returns each triangle with its material.
@@ -233,4 +234,36 @@ test "scaling lets no other mistake through" {
   expect read_all("v 1 2 3 4e38", half) fails Error { line: 1, mistake: :bad_number }
   expect read_all("v 1 2", half) fails Error { line: 1, mistake: :bad_position }
   expect read_all(each("vn 1 2", "vn 1 2 3 4"), half) fails Error { line: 1, mistake: :bad_normal }
+}
+
+test "a mirrored face keeps its cut, and each triangle's last two corners are swapped" {
+  model = "v 0 1 0\nv 0 2 0\nv 0 3 0\nv 0 4 0\nvt 1\nvt 2\nvt 3\nvt 4\n"
+  expect read_all(model + "f 1/1 2/2 3/3 4/4", scaled_by("-1,1,1"))
+    == read_all(model + "f 1/1 3/3 2/2\nf 1/1 4/4 3/3")
+}
+
+// A spire on a dart, which has to be recut. The origin can see the back of every face.
+const spire = """
+  v -2 -2 -1
+  v 0 -1 -1
+  v 2 -2 -1
+  v 0 3 -1
+  v 0 0 3
+  f 1 4 3 2
+  f 1 2 5
+  f 2 3 5
+  f 3 4 5
+  f 4 1 5
+  """
+
+test "whatever the factors' signs, a solid's triangles face outward, as their normals do" {
+  factors = "{each("1", "-1")},{each("0.001", "-50")},{each("7", "-1")}"
+  with_normal = spire + "\nvn 0 0 -1\nf 2//1 4//1 3//1"
+  found = read_all(with_normal, Options { ..scaled_by(factors), may_recut: true })
+  expect found.size == 7
+  for (_, Triangle { a, b, c }) in found {
+    front = geometry.normal(a.position.point(), b.position.point(), c.position.point())
+    expect front.dot(a.position.point()) > 0.0
+    if a.normal is some(normal) { expect front.dot(normal.point()) > 0.0 }
+  }
 }

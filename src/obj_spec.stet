@@ -152,11 +152,21 @@ spec fn in_memory(bytes: [u8]) -> [u8] fails Meaningless {
   if bytes.size > Size.max_items() { fail Meaningless {} } else { bytes }
 }
 
-// Unless it's recut, a face is cut from its first corner, and each triangle has its corners in the
-// face's order.
 pub spec fn Face.triangles(self) -> [Triangle] {
   opaque
 
+  wound(@cut(), @options.scale)
+}
+
+// If one or three factors are negative, each triangle has its last two corners swapped.
+pub spec fn wound(triangles: [Triangle], scale: Scale) -> [Triangle] {
+  if (scale.x < 0.0) == ((scale.y < 0.0) != (scale.z < 0.0)) { return triangles }
+  triangles.map(each => Triangle { ..each, b: each.c, c: each.b })
+}
+
+// Unless it's recut, a face is cut from its first corner, and each triangle has its corners in the
+// face's order.
+spec fn Face.cut(self) -> [Triangle] {
   if @options.may_recut
       and 3 <= @corners.size <= Size.max_items()
       and faces.recut(@corners) is some(recut) {
