@@ -17,7 +17,7 @@ bytes, and is followed by zeros up to the next multiple, so a buffer can be used
 | Group header | u64 number of parts; u64 bytes in the name; u32 attributes, which is 1 for normals plus 2 for texture coordinates; the material's name |
 | Part header | u64 number of vertices; u64 number of triangles |
 | Vertex buffer | For each vertex, as 32-bit floats: its position x, y, z; its normal x, y, z, if the group has normals; its u, v, if the group has texture coordinates |
-| Index buffer | Three indices for each triangle, in the order of the model's corners. Index 0 is the part's first vertex |
+| Index buffer | Three indices for each triangle, in the order of the model's corners, with the last two swapped if `--scale` mirrored it. Index 0 is the part's first vertex |
 | Checksum | u32 CRC-32 (as in gzip) of all the bytes before it. This ends the file, with no padding |
 
 In a valid file, also:

@@ -15,13 +15,29 @@ the file, in which every buffer is aligned to 16 bytes.
     $ tmp/meshpack print tmp/crate.mesh > tmp/crate.obj
 
 `--index-bits` is 8, 16 (the default) or 32. `--concave` also packs concave faces, and faces with holes.
-`print` writes an OBJ model, with an object for each part. To use pipes, name /dev/stdin or
-/dev/stdout. [NOTES.md](NOTES.md) says which OBJ statements are read.
+`--scale` resizes or mirrors the model. `print` writes an OBJ model, with an object for each part. To use
+pipes, name /dev/stdin or /dev/stdout. [NOTES.md](NOTES.md) says which OBJ statements are read.
 
 The exit code is 1 for a bad model or packed file, whose line or byte is named. It's 2 for a wrong
 command line, or a file that can't be read or written.
 
 A 440 MB model of 5 million triangles packs in about 4.5 seconds and 360 MB of memory.
+
+## Scaling with `--scale`
+`--scale 0.001` turns millimeters into meters, and `--scale -1,1,1` turns a left door into a right one.
+It takes one factor for all axes, or three for x, y and z. A factor may be negative. Without its sign,
+it's from 1e-9 to 1e9.
+
+- Each coordinate of a position is multiplied by its factor, in 64-bit floats. Below, that product is
+  the coordinate *as written*, so a face is judged in the shape that scaling gives it.
+- Each coordinate of a normal is divided by its factor. The normal is then brought back to the length
+  that it had, and rounded. One of no length stays so.
+- If one or three factors are negative, each triangle's last two corners are swapped, so that what
+  faced outward still does.
+- Texture coordinates aren't changed.
+
+If a position or a normal becomes too large to store, `pack` exits with 1 and names its line.
+`--scale 1` is the same as no `--scale`.
 
 ## Models far from the origin
 Here and below, a triangle's *width* is twice its area over its longest side. The *size* of a face, or

@@ -11,6 +11,7 @@ import ./obj_spec { Model, model_of }
 import ./packer { Packer }
 import ./parts { IndexWidth }
 import ./reports
+import ./scaling { Scale, unscaled }
 
 // Only `pack` changes a file.
 claim never uses files except [files.read, pack]
@@ -26,12 +27,13 @@ data PackOptions {
   out: cli.File,               // the file to write
   index_bits: IndexBits = 16,  // the width of an index: 8, 16 or 32
   concave: Bool,               // also pack concave faces, and faces with holes
+  scale: Scale = unscaled,     // multiply positions by one factor, or by three, as in -1,1,1
 }
 
 type IndexBits = Int where IndexWidth.with_bits(it) is not none, "must be 8, 16 or 32"
 
 Command is cli.Cli
-PackOptions is cli.Cli { out as "-o --out FILE" }
+PackOptions is cli.Cli { out as "-o --out FILE", scale as "--scale FACTORS" }
 
 // Each case holds the message for the user.
 type Failure = bad_input(Text) | bad_command(Text)
@@ -126,7 +128,8 @@ fn run(command: Command) {
   match command {
     :pack(model, options) => {
       width = IndexWidth.with_bits(options.index_bits) else panic("the option was checked")
-      pack(model, options.out.path(), width, obj.Options { may_recut: options.concave })
+      reading = obj.Options { may_recut: options.concave, scale: options.scale }
+      pack(model, options.out.path(), width, reading)
     }
     :validate(file) => print_line("valid: {reports.summary(read_mesh(file))}")
     :bounds(file) => print_line(reports.bounds_text(bounds.of(read_mesh(file))))
