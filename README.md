@@ -127,9 +127,12 @@ From the model to the mesh:
   under the material that was last named, with the corners that the face names, in the same order.
   So corners merge only if all their attributes match. For a recut face, those are the triangles that
   the recutting gave. Without `--concave`, no face is recut.
+- With a scale other than 1, each of those corners' positions is the model's, multiplied by the factors
+  in 64-bit floats and then rounded. Texture coordinates aren't changed. The one change of order is that
+  a triangle's last two corners are swapped, just if one or three factors are negative.
 - A face of n corners is cut into n − 2 triangles of its own corners, which keep each of its sides, in
-  the same direction. For a recut face, the count and the sides are checked on every call, and a face
-  that fails isn't recut.
+  the same direction until they're swapped for a mirror. For a recut face, the count and the sides are
+  checked on every call, and a face that fails isn't recut.
 - No part that the packer makes has the same vertex twice, or a vertex that no triangle uses.
 
 In every mesh, whether it was just packed or read from a file:
@@ -153,8 +156,12 @@ From the mesh to the file, and back:
 - That those two descriptions agree with NOTES.md and FORMAT.md, as on where a comment starts and
   which lines are continued. test/model.py checks large models with a reader of its own.
 - The helpers that the descriptions and claims share with the code: turning a number's text into a
-  32-bit float, which floats and material names are allowed, and the order of groups. Also that
-  ranks compare as the numbers do.
+  float, which floats and material names are allowed, and the order of groups. Also that ranks
+  compare as the numbers do.
+- That a scaled normal keeps its length and points the way that its surface faces, and that swapping
+  corners leaves a mirrored solid facing outward.
+- Reading `--scale` from the command line, that a scaled model is refused like one that's written with
+  the products, and that `--scale 1` gives the same bytes or refusal as no `--scale`.
 - The two ends of `pack`: that the model's file reaches the reader as its lines, and that the
   encoder's bytes reach the output.
 - Which models are accepted, and the message for each mistake in a model or fault in a file.

@@ -141,9 +141,12 @@ fn Reader.read_statement(edit self, statement: [u8]) -> List<Triangle>? {
 
   keyword = keyword_of(statement)
   rest = statement[keyword.size..]
+  scale = @options.scale
   match keyword {
-    "v" => @positions.push(parse_position(numbers_in(rest), @options.scale))
-    "vn" => @normals.push(parse_normal(numbers_in(rest), @options.scale))
+    "v" if scale == unscaled => @positions.push(parse_position(numbers_in(rest)))
+    "v" => @positions.push(parse_scaled_position(numbers_in(rest), scale))
+    "vn" if scale == unscaled => @normals.push(parse_normal(numbers_in(rest)))
+    "vn" => @normals.push(parse_scaled_normal(numbers_in(rest), scale))
     "vt" => @uvs.push(parse_uv(numbers_in(rest)))
     "f" => return @read_face(rest.cut('#').0)
     // Here # doesn't start a comment, or "Material #1" and "Material #2" would become one.
@@ -254,19 +257,8 @@ fn numbers_in(rest: [u8]) -> [u8] {
 }
 
 // A weight or a color may follow, and isn't stored.
-fn parse_position(arguments: [u8], scale: Scale) -> Position {
-  claim if succeeds {
-    result.stored == obj_spec.position(arguments.word_list(), scale)
-  }
-
-  if scale != unscaled {
-    numbers = parse_wide_numbers(arguments)
-    [x, y, z, ..] = numbers else fail Mistake.bad_position
-    if numbers[3..].any(extra => not F32(extra).is_finite()) { fail Mistake.bad_number }
-
-    written = scale.position(vec3(x, y, z))
-    return Position { written, stored: round_scaled(written) }
-  }
+fn parse_position(arguments: [u8]) -> Position {
+  claim if succeeds { result.stored == obj_spec.xyz(arguments.word_list()) }
 
   [x, y, z, ..] = parse_numbers(arguments) else fail Mistake.bad_position
 
@@ -279,24 +271,11 @@ fn parse_position(arguments: [u8], scale: Scale) -> Position {
   Position { written: vec3(written[0], written[1], written[2]), stored: Xyz { x, y, z } }
 }
 
-fn parse_normal(arguments: [u8], scale: Scale) -> Xyz {
-  claim if succeeds { result == obj_spec.normal(arguments.word_list(), scale) }
-
-  if scale != unscaled {
-    [x, y, z] = parse_wide_numbers(arguments) else fail Mistake.bad_normal
-    return round_scaled(scale.normal(vec3(x, y, z)))
-  }
+fn parse_normal(arguments: [u8]) -> Xyz {
+  claim if succeeds { result == obj_spec.xyz(arguments.word_list()) }
 
   [x, y, z] = parse_numbers(arguments) else fail Mistake.bad_normal
   Xyz { x, y, z }
-}
-
-fn round_scaled(scaled: Vec3<F64>) -> Xyz {
-  Xyz {
-    x: Coordinate.from_float(F32(scaled.x)) else fail Mistake.too_large,
-    y: Coordinate.from_float(F32(scaled.y)) else fail Mistake.too_large,
-    z: Coordinate.from_float(F32(scaled.z)) else fail Mistake.too_large,
-  }
 }
 
 // A third number is a depth, and isn't stored.
@@ -317,6 +296,40 @@ fn parse_numbers(arguments: [u8]) -> List<Coordinate> {
   }
 
   arguments.words().map(word => Coordinate.parse(word) else fail Mistake.bad_number)
+}
+
+fn parse_scaled_position(arguments: [u8], scale: Scale) -> Position {
+  claim if succeeds {
+    result.stored == obj_spec.scaled_position(arguments.word_list(), scale)
+  }
+
+  numbers = parse_wide_numbers(arguments)
+  [x, y, z, ..] = numbers else fail Mistake.bad_position
+
+  // A weight or a color isn't scaled, so it has to fit as it's written.
+  if numbers[3..].any(extra => not F32(extra).is_finite()) { fail Mistake.bad_number }
+
+  written = scale.position(vec3(x, y, z))
+  Position { written, stored: round_scaled(written) }
+}
+
+fn parse_scaled_normal(arguments: [u8], scale: Scale) -> Xyz {
+  claim if succeeds {
+    result == obj_spec.scaled_normal(arguments.word_list(), scale)
+  }
+
+  [x, y, z] = parse_wide_numbers(arguments) else fail Mistake.bad_normal
+  round_scaled(scale.normal(vec3(x, y, z)))
+}
+
+fn round_scaled(scaled: Vec3<F64>) -> Xyz {
+  claim if succeeds { result == obj_spec.rounded(scaled.x, scaled.y, scaled.z) }
+
+  Xyz {
+    x: Coordinate.from_float(F32(scaled.x)) else fail Mistake.too_large,
+    y: Coordinate.from_float(F32(scaled.y)) else fail Mistake.too_large,
+    z: Coordinate.from_float(F32(scaled.z)) else fail Mistake.too_large,
+  }
 }
 
 // A number that's going to be scaled is read as a 64-bit float, and needn't fit 32 bits yet.

@@ -45,10 +45,12 @@ pub spec fn after_line(context: Context, line: [u8]) -> Step fails Meaningless {
 pub spec fn after_statement(context: Context, statement: [u8]) -> Step fails Meaningless {
   rest = statement[keyword(statement).size..]
   words = rest.cut('#').0.word_list()
+  scale = context.options.scale
+  is_scaled = scale.x != 1.0 or scale.y != 1.0 or scale.z != 1.0
   var next = context
   match keyword(statement) {
-    "v" => next.positions += [position(words, context.options.scale)]
-    "vn" => next.normals += [normal(words, context.options.scale)]
+    "v" => next.positions += [if is_scaled { scaled_position(words, scale) } else { xyz(words) }]
+    "vn" => next.normals += [if is_scaled { scaled_normal(words, scale) } else { xyz(words) }]
     "vt" => next.uvs += [uv(words)]
     "usemtl" => next.material = rest.trim()
     "f" => return Step { context, face: face(context, words) }
@@ -102,27 +104,34 @@ pub spec fn index(digits: [u8], count: Int) -> Int fails Meaningless {
 }
 
 // Each coordinate is multiplied by its factor in 64-bit floats, and then rounded.
-pub spec fn position(words: [List<u8>], scale: Scale) -> Xyz fails Meaningless {
-  if is_one(scale) { return xyz(words) }
+pub spec fn scaled_position(words: [List<u8>], scale: Scale) -> Xyz fails Meaningless {
+  opaque
+
+  rounded(
+    wide_number(words, 0) * scale.x,
+    wide_number(words, 1) * scale.y,
+    wide_number(words, 2) * scale.z,
+  )
+}
+
+pub spec fn scaled_normal(words: [List<u8>], scale: Scale) -> Xyz fails Meaningless {
+  opaque
+
+  turned = scale.normal(vec3(wide_number(words, 0), wide_number(words, 1), wide_number(words, 2)))
+  rounded(turned.x, turned.y, turned.z)
+}
+
+pub spec fn rounded(x: F64, y: F64, z: F64) -> Xyz fails Meaningless {
+  opaque
 
   Xyz {
-    x: rounded(wide_number(words, 0) * scale.x),
-    y: rounded(wide_number(words, 1) * scale.y),
-    z: rounded(wide_number(words, 2) * scale.z),
+    x: Coordinate.from_float(F32(x)) else fail Meaningless {},
+    y: Coordinate.from_float(F32(y)) else fail Meaningless {},
+    z: Coordinate.from_float(F32(z)) else fail Meaningless {},
   }
 }
 
-pub spec fn normal(words: [List<u8>], scale: Scale) -> Xyz fails Meaningless {
-  if is_one(scale) { return xyz(words) }
-
-  turned = scale.normal(vec3(wide_number(words, 0), wide_number(words, 1), wide_number(words, 2)))
-  Xyz { x: rounded(turned.x), y: rounded(turned.y), z: rounded(turned.z) }
-}
-
-// Then numbers are rounded straight from their text.
-spec fn is_one(scale: Scale) -> Bool { scale.x == 1.0 and scale.y == 1.0 and scale.z == 1.0 }
-
-spec fn xyz(words: [List<u8>]) -> Xyz fails Meaningless {
+pub spec fn xyz(words: [List<u8>]) -> Xyz fails Meaningless {
   Xyz { x: number(words, 0), y: number(words, 1), z: number(words, 2) }
 }
 
@@ -141,10 +150,6 @@ pub spec fn number(words: [List<u8>], at: Int) -> Coordinate fails Meaningless {
 pub spec fn wide_number(words: [List<u8>], at: Int) -> F64 fails Meaningless {
   word = words.get(at) else fail Meaningless {}
   in_memory(word).to_float() else fail Meaningless {}
-}
-
-spec fn rounded(value: F64) -> Coordinate fails Meaningless {
-  Coordinate.from_float(F32(value)) else fail Meaningless {}
 }
 
 // A proof's lists have no limit, but those that are passed to code do.
