@@ -2,6 +2,7 @@
 # Packs large models with the built program, $PROGRAM, and compares each file with the faces that
 # went in. The reader here follows FORMAT.md, and shares no code with the program.
 import itertools
+import math
 import os
 import random
 import struct
@@ -62,17 +63,31 @@ def write_model(faces):
             print(*lines, "f " + " ".join(references), sep="\n", file=model)
 
 
-def check(faces, widths):
+def stored(numbers):
+    return struct.unpack(f"{len(numbers)}f", struct.pack(f"{len(numbers)}f", *numbers))
+
+
+# What a corner's vertex holds.
+def scaled(corner, factors):
+    position, normal, uv = corner
+    turned = [number / factor for number, factor in zip(normal, factors)]
+    normal = [number * math.hypot(*normal) / math.hypot(*turned) for number in turned]
+    return stored([number * factor for number, factor in zip(position, factors)] + normal) + uv
+
+
+def check(faces, widths, factors=None):
     write_model(faces)
+    options = ["--scale", ",".join(map(str, factors))] if factors else []
+    is_mirror = factors and math.prod(factors) < 0
     expected = defaultdict(list)
     for material, corners in faces:
         _, normal, uv = corners[0]
-        first, *others = [sum(corner, ()) for corner in corners]
+        first, *others = [scaled(corner, factors) if factors else sum(corner, ()) for corner in corners]
         for second, third in zip(others, others[1:]):
-            expected[material, bool(normal), bool(uv)] += [first, second, third]
+            expected[material, bool(normal), bool(uv)] += [first, third, second] if is_mirror else [first, second, third]
 
     for bits in widths:
-        run("pack", "model.obj", "-o", "model.mesh", "--index-bits", str(bits))
+        run("pack", "model.obj", "-o", "model.mesh", "--index-bits", str(bits), *options)
         packed = open("model.mesh", "rb").read()
         groups = read_packed(packed, bits)
         assert groups.keys() == expected.keys()
@@ -133,6 +148,9 @@ def check_long_strip(count):
 
 
 check(list(patchwork(random.Random(1))), [8, 16, 32])
+check(list(patchwork(random.Random(2))), [8], factors=(-1e9, -1e9, -1e-9))
+check(list(patchwork(random.Random(3))), [32], factors=(-0.3048, 25.4, -7))
 check(list(terrain()), [16, 32])
+check(list(terrain()), [16], factors=(0.001, -0.003, 1))
 check(list(rough_terrain(random.Random(1))), [16])
 check_long_strip(1_100_000)
