@@ -122,25 +122,29 @@ The proofs are against two descriptions that aren't part of the built program.
 [src/obj_spec.stet](src/obj_spec.stet) says what a model's lines mean, and
 [src/format_spec.stet](src/format_spec.stet) says what a mesh's file holds.
 
-From the model to the mesh:
-- If a model is accepted, its mesh draws the triangles of every face exactly once and nothing else,
-  under the material that was last named, with the corners that the face names, in the same order.
-  So corners merge only if all their attributes match. For a recut face, those are the triangles that
-  the recutting gave. Without `--concave`, no face is recut.
-- With a scale other than 1, each of those corners' positions is the model's, multiplied by the factors
-  in 64-bit floats and then rounded. Texture coordinates aren't changed. The one change of order is that
-  a triangle's last two corners are swapped, just if one or three factors are negative.
-- A face of n corners is cut into n − 2 triangles of its own corners, which keep each of its sides, in
-  the same direction until they're swapped for a mirror. For a recut face, the count and the sides are
+From the model to the mesh, if `pack` accepts the model:
+- The mesh draws each face's triangles exactly once, and nothing else, under the material that was
+  last named.
+- Each corner has the position, normal and texture coordinate that its face names, as they're stored.
+  So corners merge only if all of those match.
+- A face of n corners gives n − 2 triangles of its own corners, which keep each of its sides. Without
+  `--concave`, they're always cut from its first corner. For a recut face, the count and the sides are
   checked on every call, and a face that fails isn't recut.
-- No part that the packer makes has the same vertex twice, or a vertex that no triangle uses.
+- With a scale other than 1, each position is the model's, multiplied by the factors in 64-bit floats
+  and then rounded. Texture coordinates aren't changed.
+- Each side runs the way that it does in the face, unless one or three factors are negative. Then
+  every triangle's last two corners are swapped.
+- No part has the same vertex twice, or a vertex that no triangle uses.
+
+These proofs say nothing of geometry. That the triangles face the way that their face does, and leave
+its holes and notches open, is only tested, and holds only within the limits above.
+[REVIEWS.md](REVIEWS.md) has a face that's wrongly filled in.
 
 In every mesh, whether it was just packed or read from a file:
 - No index reaches beyond its own part's vertices, and no part has more vertices than its index
   width allows. That limit is all that the width can number, less the "restart" index.
 - There's a group, no group or part is empty, and the groups are in order with no repeats.
-- The bounds can be found without a crash. No vertex lies outside them, and each side touches one,
-  when coordinates are compared by an integer rank.
+- The bounds can be found without a crash. No vertex lies outside them, and each side touches one.
 
 From the mesh to the file, and back:
 - The encoder's bytes are just those that the format gives for the mesh. Every index fits the width
@@ -156,19 +160,19 @@ From the mesh to the file, and back:
 - That those two descriptions agree with NOTES.md and FORMAT.md, as on where a comment starts and
   which lines are continued. test/model.py checks large models with a reader of its own.
 - The helpers that the descriptions and claims share with the code: turning a number's text into a
-  float, which floats and material names are allowed, and the order of groups. Also that ranks
-  compare as the numbers do.
+  float and storing it, which floats and material names are allowed, the order of groups, and which
+  of two coordinates is the greater.
 - That a scaled normal keeps its length and points the way that its surface faces, and that swapping
   corners leaves a mirrored solid facing outward.
-- Reading `--scale` from the command line, that a scaled model is refused like one that's written with
-  the products, and that `--scale 1` gives the same bytes or refusal as no `--scale`.
+- That `pack` uses the `--scale`, `--concave` and `--index-bits` that the command line gives.
+- That a scaled model is refused like one that's written with the products, and that `--scale 1` gives
+  the same bytes or refusal as no `--scale`.
 - The two ends of `pack`: that the model's file reaches the reader as its lines, and that the
   encoder's bytes reach the output.
 - Which models are accepted, and the message for each mistake in a model or fault in a file.
-- Which bent and concave faces are refused. The proofs keep each triangle's corners in order, but say
-  nothing of geometry. Small faces are compared with a model in integers. The quarter, the allowances
-  for slivers and for rounding, and what counts as no area are tested just inside and just outside
-  their limits.
+- Which bent and concave faces are refused. Small faces are compared with a model in integers. The
+  quarter, the allowances for slivers and for rounding, and what counts as no area are tested just
+  inside and just outside their limits.
 - Which faces are recut, and that their triangles cover the outline exactly once, face forward and have
   some area. Every outline of five corners on a small grid, and drawn ones with holes, repeats and
   crossings, go to a slow judge in integers. test/concave.py checks and times faces of 20,000 corners.
