@@ -1,13 +1,7 @@
 # Notes
 
 ## Open questions
-1. Should a mirrored model's corners be reversed? The ticket for `--scale` doesn't say. Multiplying alone
-   would turn every triangle inside out when one or three factors are negative, which breaks rule 1. So
-   each triangle's last two corners are then swapped.
-2. Should a factor of 1 on only some axes leave those coordinates exactly as they are without `--scale`?
-   Rounding a 64-bit product can be one step away from rounding the text, as for 16777217.000000000001.
-   The ticket asks for the product, and also for rule 13, so only a scale of 1 on all three axes is
-   rounded from the text.
+None.
 
 ## Rules that must always hold
 1. Every triangle appears exactly once, with its material and facing direction unchanged, within
@@ -43,6 +37,8 @@
   normalized. An infinity, a NaN or a number that's too large is refused.
 - With `--scale`, a position or a normal only has to fit 32-bit floats once it's scaled, but it has to
   even if no face uses it. A weight or a color isn't scaled, and has to fit as it's written.
+- Only a scale of 1 on all three axes is rounded from the text. With any other, even an axis whose factor
+  is 1 is rounded from the 64-bit product, which can be one step away, as for 16777217.000000000001.
 - A mirrored face is cut and judged with its corners in the model's order. Only then are its triangles
   reversed.
 - A `#` starts a comment, but not between a decimal point and a capital letter. That's an infinity or
