@@ -489,6 +489,53 @@ test "spoiled triangles are judged on the cut that's stored, and on no other" wi
   })
 }
 
+// One flat face, whose corners are given in meters from (500000, 5000000).
+fn on_map(corners: [(F64, F64)]) -> Text {
+  positions = corners.map(((x, y)) => "v {(5e5 + x).to_fixed(6)} {(5e6 + y).to_fixed(6)} 0\n")
+  positions.join("") + "f {List.filled_by(corners.size, i => "{i + 1}").join(" ")}\n"
+}
+
+test "far from the origin, a house with a porch is refused as not convex" with scenarios {
+  porch = [(7.0, 8.0), (7.0, 7.0), (5.0, 7.0), (5.0, 8.0)]
+  house = on_map([(0.0, 0.0), (12.0, 0.0), (12.0, 8.0)] + porch + [(0.0, 8.0)])
+  with_tool(() => {
+    expect pack_text(house) == not_convex_at(9)
+    expect pack_concave(house) == CommandResult {}
+  })
+}
+
+// The same outline, with a corner about every half meter.
+fn finely_drawn(corners: [(F64, F64)]) -> List<(F64, F64)> {
+  var drawn = List<(F64, F64)>()
+  for i, (x, y) in corners {
+    next = corners[(i + 1) % corners.size]
+    (across, up) = (next.0 - x, next.1 - y)
+    steps = (2.0 * (across.abs() + up.abs()) - 0.5).ceil()
+    for step in 0..(steps.to_int() else panic("it's finite")) {
+      drawn.push((x + across * F64(step) / steps, y + up * F64(step) / steps))
+    }
+  }
+
+  drawn
+}
+
+test "a courtyard is refused even with --concave, if rounding closes the slot that leads to it"
+    with scenarios {
+  slot_in = [(0.0, 0.0), (30.0, 0.0), (30.0, 15.0), (20.0, 15.0)]
+  courtyard = [(20.0, 10.0), (10.0, 10.0), (10.0, 20.0), (20.25, 20.0)]
+  slot_out = [(20.25, 15.2), (29.25, 15.2), (29.25, 30.0), (0.0, 30.0)]
+  model = on_map(finely_drawn(slot_in[..] + courtyard + slot_out))
+  with_tool(() => {
+    expect pack_concave(model) == failed(1, "in:357: this face crosses itself or is too bent")
+    expect pack_text(model) == not_convex_at(357)
+  })
+}
+
+test "a convex face that only rounding dents is packed" with scenarios {
+  model = on_map([(0.0, 0.0), (2.0, 0.3), (4.0, 0.6), (4.0, 4.0), (0.0, 4.0)])
+  with_tool(() => { expect pack_text(model) == CommandResult {} })
+}
+
 fn pack_with(model: Str, options: Str) -> CommandResult {
   write_file("in", model)
   run_command("pack in -o out {options}")

@@ -108,5 +108,10 @@ check(smooth)
 refused = run("pack", "face.obj", "-o", "face.mesh")
 assert refused.returncode == 1 and b"isn't convex" in refused.stderr
 
+# Far from the origin, each backward triangle of the lake is thinner than the step between two floats.
+check([(x + 100_000, y + 100_000, 0) for x, y, _ in smooth])
+refused = run("pack", "face.obj", "-o", "face.mesh")
+assert refused.returncode == 1 and b"isn't convex" in refused.stderr
+
 assert pack([(*polar(1000, angle), 0) for angle in angles]).returncode == 0
 assert run("pack", "face.obj", "-o", "face.mesh").returncode == 0
