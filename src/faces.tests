@@ -1,7 +1,9 @@
 import math { tau }
 import random
 import ./samples { numbered, triangle, uv, xyz }
-import ./shapes { Spot, count_flat, expect_exact_cut, restarted, touches_itself, with_holes }
+import ./shapes {
+  Spot, count_flat, exact_fan, expect_exact_cut, restarted, touches_itself, with_holes,
+}
 
 test "a face is cut from its first corner" {
   expect fan([numbered(1), numbered(2), numbered(3)]) == [triangle(1, 2, 3)]
@@ -178,9 +180,10 @@ fn is_accepted(corners: CubeFace) -> Bool {
     or normals.all(normal => exact_dot(normal, largest) >= 0)
 }
 
-test "a bent face folds just if the rule refuses it" (faces: List<CubeFace>) {
+test "a bent face folds just if the rule refuses it, wherever it is" (faces: List<CubeFace>) {
+  start = each(0, 8_388_608)
   for corners in faces {
-    points = corners.map(at => vec3(F64(at[0]), F64(at[1]), F64(at[2])))
+    points = corners.map(at => vec3(F64(start + at[0]), F64(start + at[1]), F64(start + at[2])))
     expect folds(points) == not is_accepted(corners)
   }
 }
@@ -241,25 +244,6 @@ test "a sliver is allowed even if it's the face's largest triangle" {
   arc = List.filled_by(4000, i => on_circle(i, 8000))
   expect not folds(flat([(-1.0, 0.0), (0.0, 0.0015)] + arc))
   expect folds(flat([(-1.0, 0.0), (0.0, 0.0016)] + arc))
-}
-
-// Twice the area of a flat triangle, which is negative if it faces backward.
-type FlatTriangle { turn: i128, longest_squared: i128 }
-
-fn exact_fan(corners: [(Int, Int)]) -> List<FlatTriangle> {
-  (x0, y0) = corners[0]
-  List.filled_by(corners.size - 2, i => {
-    ((x1, y1), (x2, y2)) = (corners[i + 1], corners[i + 2])
-    sides = [(x1 - x0, y1 - y0), (x2 - x1, y2 - y1), (x0 - x2, y0 - y2)]
-    FlatTriangle {
-      turn: (x1 - x0) * (y2 - y0) - (y1 - y0) * (x2 - x0),
-      longest_squared: sides.map(((x, y)) => x * x + y * y).max() else panic("it has sides"),
-    }
-  })
-}
-
-fn FlatTriangle.is_wider(self, size: i128, divisor: i128) -> Bool {
-  @turn * @turn * divisor * divisor > size * size * @longest_squared
 }
 
 type FloorSide = Int where 50 <= it <= 2500

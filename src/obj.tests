@@ -1,5 +1,7 @@
+import random
 import ./geometry
 import ./samples { numbered, triangle, uv, xyz }
+import ./shapes { Placed, is_too_concave, with_divided_sides }
 
 // Returns each triangle with its material.
 fn read_all(model: Str, options: Options = Options {}) -> List<(Text, Triangle)> {
@@ -163,6 +165,40 @@ test "a face that can't be cut without turning a triangle over is refused" {
   dart = "v 0 0 0\nv 2 1 0\nv 4 0 0\nv 2 3 0\n"
   expect read_all(dart + "f 1 2 3 4") fails Error { line: 5, mistake: :not_convex }
   expect read_all(dart + "f 2 3 4 1").size == 2
+}
+
+// With --concave, such a face may be recut instead, but it never gets its usual cut.
+fn expect_refused_just_if_too_concave(face: Placed, plane: Int) {
+  model = face.text(plane)
+  line = face.written.size + 1
+  if not (is_too_concave(face.written) and is_too_concave(face.stored)) {
+    expect read_all(model).size == face.written.size - 2
+    expect read_all(model, Options { may_recut: true }).size == face.written.size - 2
+    return
+  }
+
+  expect read_all(model) fails Error { line, mistake: :not_convex }
+  recut = read_all(model, Options { may_recut: true }) catch e {
+    expect e == Error { line, mistake: :cannot_recut }
+    return
+  }
+
+  normals = recut.map(((_, Triangle { a, b, c })) => {
+    geometry.normal(a.position.point(), b.position.point(), c.position.point())
+  })
+
+  front = normals.max_by(normal => normal.length()) else panic("it has triangles")
+  expect normals.all(normal => normal.dot(front) >= 0.0)
+}
+
+test "at any distance, a face is refused just if it's too concave both as written and as stored" (
+  seed: u32,
+) {
+  var rng = random.new(seed)
+  for _ in 0..50 {
+    shape = with_divided_sides(edit rng, size: 8 << rng.below(12))
+    expect_refused_just_if_too_concave(Placed.anywhere(edit rng, shape), plane: rng.below(3))
+  }
 }
 
 fn scaled_by(factors: Str) -> Options {

@@ -38,6 +38,81 @@ pub fn touches_itself(shape: [Spot]) -> Bool {
     or sides_of(shape).any(side => shape.any(spot => is_within(spot, side)))
 }
 
+// Twice the area of a flat triangle, which is negative if it faces backward.
+pub data FlatTriangle { turn: i128, longest_squared: i128 }
+
+pub fn exact_fan(corners: [Spot]) -> List<FlatTriangle> {
+  (x0, y0) = corners[0]
+  List.filled_by(corners.size - 2, i => {
+    ((x1, y1), (x2, y2)) = (corners[i + 1], corners[i + 2])
+    sides = [(x1 - x0, y1 - y0), (x2 - x1, y2 - y1), (x0 - x2, y0 - y2)]
+    FlatTriangle {
+      turn: (x1 - x0) * (y2 - y0) - (y1 - y0) * (x2 - x0),
+      longest_squared: sides.map(((x, y)) => x * x + y * y).max() else panic("it has sides"),
+    }
+  })
+}
+
+pub fn FlatTriangle.is_wider(self, size: i128, divisor: i128) -> Bool {
+  @turn * @turn * divisor * divisor > size * size * @longest_squared
+}
+
+// README.md's tests for a concave face, as they come out for a flat one.
+pub fn is_too_concave(shape: [Spot]) -> Bool {
+  triangles = exact_fan(shape)
+  size = max(span(shape.map(spot => spot.0)), span(shape.map(spot => spot.1)))
+  area = triangles.sum(each => each.turn.abs())
+  is_thin = not triangles.any(each => each.is_wider(size, divisor: 10_000))
+  if is_thin and 1000 * area <= 2 * size * size { return false }
+
+  largest = triangles.max_by(each => each.turn.abs()) else panic("it isn't empty")
+  direction = triangles.sum(each => each.turn)
+  fronts = [largest.turn, direction][..if 4 * direction.abs() >= area { 2 } else { 1 }]
+  not fronts.any(front => {
+    backward = triangles.filter(each => each.turn * front < 0)
+    1000 * backward.sum(each => each.turn.abs()) <= area
+      and not backward.any(each => each.is_wider(size, divisor: 500))
+  })
+}
+
+fn span(numbers: [Int]) -> Int {
+  sorted = numbers.sorted()
+  sorted[sorted.size - 1] - sorted[0]
+}
+
+// A few corners at random, with others along the sides, as near to them as the grid allows.
+pub fn with_divided_sides(edit rng: random.Rng, size: Int) -> List<Spot> {
+  corners = List.filled_by(rng.between(3, 5), _ => (rng.below(size), rng.below(size)))
+  sides_of(corners).flat_map(((from, to)) => {
+    steps = 1 + rng.below(1 << rng.below(6))
+    List.filled_by(steps, i => {
+      (from.0 + (to.0 - from.0) * i / steps, from.1 + (to.1 - from.1) * i / steps)
+    })
+  })
+}
+
+// A shape in eighths of a unit, at any distance up to where 32-bit floats only hold even numbers.
+pub data Placed { written: List<Spot>, stored: List<Spot> }
+
+pub fn Placed.anywhere(edit rng: random.Rng, shape: [Spot]) -> Placed {
+  start = List.filled_by(2, _ => rng.between(-1, 1) * (8 << rng.between(19, 24)))
+  written = shape.map(((x, y)) => (start[0] + x, start[1] + y))
+  Placed { written, stored: written.map(((x, y)) => (as_stored(x), as_stored(y))) }
+}
+
+fn as_stored(eighths: Int) -> Int { F32(eighths).to_int() else panic("it's finite") }
+
+// The lines of an OBJ model, with the face in one of the three planes of the axes.
+pub fn Placed.text(self, plane: Int) -> Text {
+  positions = @written.map(((x, y)) => {
+    at = [0.0, F64(x) / 8.0, F64(y) / 8.0]
+    "v {at[plane]} {at[(plane + 1) % 3]} {at[(plane + 2) % 3]}\n"
+  })
+
+  references = List.filled_by(positions.size, i => "{i - positions.size}")
+  positions.join("") + "f {references.join(" ")}\n"
+}
+
 // The same outline from another first corner. A step of -1 reverses it.
 pub fn restarted(shape: [Spot], first: Int, step: Int) -> List<Spot> {
   List.filled_by(shape.size, i => shape[(first + step * i).floor_mod(shape.size)])
