@@ -25,7 +25,9 @@ None.
 12. A scaled model's stored positions are its own, multiplied by the factors and then rounded.
 13. `--scale 1` gives the same bytes, or the same refusal, as no `--scale`.
 14. A face never counts as having no area if its usual triangles' areas add up to more than 1/1,000 of
-    its size squared, however finely it's drawn.
+    its size squared, however finely it's drawn. That's judged apart as it's written and as it's stored.
+15. A face that's too concave both as written and as stored never packs with its usual cut, however far
+    from the origin it is, and however finely it's drawn.
 
 ## Other rules
 - `v`, `vt`, `vn`, `f` and `usemtl` are read. `o`, `g`, `s`, `mg`, `mtllib`, `maplib` and `usemap` are
@@ -51,8 +53,8 @@ None.
   mark at the start is skipped.
 - A backslash continues only `v`, `vt`, `vn`, `f`, `l` and `p`.
 - In README.md's limits on bent and concave faces, areas are as seen along the direction that the
-  triangles are compared with, but widths are their own. The allowance for rounding is an error in each
-  coordinate of 2^-23 of its size. If two triangles are the largest, the earlier one counts.
+  triangles are compared with, but widths are their own. If two triangles are the largest, the earlier
+  one counts.
 - A face that winds around twice, with no triangle turned over, is packed as written, even with
   `--concave`.
 - With `--concave`, whether a triangle faces backward and whether an outline touches itself are judged

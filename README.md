@@ -41,7 +41,8 @@ If a position or a normal becomes too large to store, `pack` exits with 1 and na
 
 ## Models far from the origin
 Here and below, a triangle's *width* is twice its area over its longest side. The *size* of a face, or
-of a model, is the longest side of the bounds of its stored positions.
+of a model, is the longest side of the bounds of its positions. Those are the stored ones, except when a
+face is tested as it's written.
 
 Numbers are stored as 32-bit floats, which keep about seven digits. That can be too few for a small
 triangle in map coordinates. So each triangle as written, in 64-bit floats, is compared with the same
@@ -66,28 +67,30 @@ direction. The face is accepted if both of these hold:
 - The sum's length is at least a quarter of the triangles' total area. Below that, as in a slightly
   bent bow tie, the face has no clear direction.
 
-A face is also accepted if none of its triangles faces against the largest of them. Either way, there
-are two allowances:
-- A backward triangle doesn't count if rounding to 32-bit floats wholly explains it.
-- The others pass for slivers if none is wider than 1/500 of the face's size, and what rounding doesn't
-  explain adds up to at most 0.1% of the face's area.
+A face is also accepted if none of its triangles faces against the largest of them. Either way, there's
+an allowance for slivers. Backward triangles don't count if none is wider than 1/500 of the face's size,
+and they add up to at most 0.1% of its area.
 
-Any other face stops the pack, and its line is named. That includes a flat concave face whose cut would
-turn a triangle over, unless the dent is within those allowances. Then it's filled in.
-
-So a square of a height map is accepted if its corners' heights differ by at most twice its side. A
-steeper one may be refused even though its triangles face up. Give such a face as two triangles.
-
-A face counts as having no area if both of these hold of its usual triangles, as they're stored:
+A face is accepted too if it counts as having no area, which is when both of these hold of its usual
+triangles:
 - None is wider than 1/10,000 of the face's size.
 - Their areas, all counted as positive, add up to at most 1/1,000 of its size squared.
 
-Such a face is cut as usual, and is never refused as not convex.
+These tests are put to a face twice: as it's stored, and as it's written, in 64-bit floats. If it fails
+both times, it stops the pack, and its line is named. That includes a flat concave face whose cut would
+turn a triangle over, however far from the origin it is. A dent that passes for a sliver is filled in.
+
+A convex face that's only dented by being stored is accepted. But there's no allowance for rounding, so a
+dent that the modeling tool's own rounding left counts like any other. A small face that's far from the
+origin, or printed with few digits, can be refused for that. `--concave` recuts such a face.
+
+A square of a height map is accepted if its corners' heights differ by at most twice its side. A steeper
+one may be refused even though its triangles face up. Give such a face as two triangles.
 
 ## Recutting with `--concave`
 A face's *outline* is its stored positions, in order, as seen along its direction. With `--concave`, a
-face is recut if any of its usual triangles faces against that direction, even one that the allowances
-excuse. A face that counts as having no area isn't.
+face is recut if any of its usual triangles faces against that direction, even a sliver, or one that
+only rounding turned over. A face that counts as having no area as it's stored isn't.
 
 A recut face of n corners still gives n − 2 triangles, made of its own corners, which keep each of its
 sides and its winding. They cover the outline's inside exactly once, and none faces backward. If the
@@ -138,7 +141,6 @@ From the model to the mesh, if `pack` accepts the model:
 
 These proofs say nothing of geometry. That the triangles face the way that their face does, and leave
 its holes and notches open, is only tested, and holds only within the limits above.
-[REVIEWS.md](REVIEWS.md) has a face that's wrongly filled in.
 
 In every mesh, whether it was just packed or read from a file:
 - No index reaches beyond its own part's vertices, and no part has more vertices than its index
@@ -170,9 +172,9 @@ From the mesh to the file, and back:
 - The two ends of `pack`: that the model's file reaches the reader as its lines, and that the
   encoder's bytes reach the output.
 - Which models are accepted, and the message for each mistake in a model or fault in a file.
-- Which bent and concave faces are refused. Small faces are compared with a model in integers. The
-  quarter, the allowances for slivers and for rounding, and what counts as no area are tested just
-  inside and just outside their limits.
+- Which bent and concave faces are refused. Drawn faces, near the origin and far from it, are compared
+  with a model in integers. The quarter, the allowance for slivers, and what counts as no area are tested
+  just inside and just outside their limits.
 - Which faces are recut, and that their triangles cover the outline exactly once, face forward and have
   some area. Every outline of five corners on a small grid, and drawn ones with holes, repeats and
   crossings, go to a slow judge in integers. test/concave.py checks and times faces of 20,000 corners.

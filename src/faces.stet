@@ -2,6 +2,7 @@
 import vectors { Vec3, vec3 }
 import ./geometry
 import ./outline { Outline }
+import ./rounding { Position }
 import ./sweep { Piece }
 import ./vertex { Triangle, Vertex }
 
@@ -38,14 +39,15 @@ pub fn recut(corners: [Vertex]) -> Recut? {
   require corners.size >= 3
   claim if result is some(found) { is_cut_of(found.triangles, corners) }
 
-  if surely_fans_forward(corners) or has_no_area(fan(corners)) { return none }
+  if surely_fans_forward(corners) or has_no_area(fan_facets(corners, point)) { return none }
 
   seen = try Outline.of(corners.map(each => each.position))
   if not fans_backward(seen) { return none }
 
   pieces = try sweep.cut(seen)
   triangles = pieces.map(at => Triangle { a: corners[at.a], b: corners[at.b], c: corners[at.c] })
-  if clear_direction(triangles) is none { return none }
+  facets = triangles.map(each => Facet { a: point(each.a), b: point(each.b), c: point(each.c) })
+  if clear_direction(facets) is none { return none }
 
   // A side is lost if seams leave a point out of order, and the corners there differ.
   if not keeps_sides(triangles, corners) { return none }
@@ -138,12 +140,31 @@ const no_area_divisor = 1000.0
 // limit.
 const clear_share = 0.25 - 1e-12
 
+// Whether a face is too concave or too bent for its fan, both as it's stored and as it's written.
+// Once isn't enough, since rounding can dent a convex face that's small and far from the origin.
+pub fn is_folded(corners: [Position]) -> Bool {
+  require corners.size >= 3
+
+  corners.size > 3
+    and turns_over(fan_facets(corners, each => each.stored.point()))
+    and turns_over(fan_facets(corners, each => each.written))
+}
+
+// Where a triangle's corners are, either as they're stored or as they're written.
+data Facet { a: Vec3<F64>, b: Vec3<F64>, c: Vec3<F64> }
+
+fn fan_facets<T>(corners: [T], place: fn(T) -> Vec3<F64>) -> List<Facet> {
+  List.filled_by(corners.size - 2, i => Facet {
+    a: place(corners[0]),
+    b: place(corners[i + 1]),
+    c: place(corners[i + 2]),
+  })
+}
+
 // Whether a fan has a triangle that's turned over. That never happens to a flat, convex face.
 // A bent face has no one plane, so it's enough that its triangles agree with the largest of them,
 // or with the face's direction. Each of those accepts some faces that the other doesn't.
-pub fn is_folded(triangles: [Triangle]) -> Bool {
-  if triangles.size < 2 { return false }
-
+fn turns_over(triangles: [Facet]) -> Bool {
   largest = triangles.max_by(each => normal_of(each).length_squared()) else panic("it isn't empty")
   front = normal_of(largest).normalize() else return false  // With no area, nothing can turn over.
   if not faces_against(triangles, front) or has_no_area(triangles) { return false }
@@ -152,14 +173,14 @@ pub fn is_folded(triangles: [Triangle]) -> Bool {
   faces_against(triangles, direction)
 }
 
-fn has_no_area(triangles: [Triangle]) -> Bool {
+fn has_no_area(triangles: [Facet]) -> Bool {
   size = size_of(triangles)
   triangles.all(each => width_of(each) <= size / no_width_divisor)
     and triangles.sum(each => normal_of(each).length()) / 2.0 <= size * size / no_area_divisor
 }
 
 // The direction of the sum of the triangles' normals, or none if they mostly cancel out.
-fn clear_direction(triangles: [Triangle]) -> Vec3<F64>? {
+fn clear_direction(triangles: [Facet]) -> Vec3<F64>? {
   var sum = vec3(0.0, 0.0, 0.0), total_length = 0.0
   for each in triangles {
     normal = normal_of(each)
@@ -170,20 +191,17 @@ fn clear_direction(triangles: [Triangle]) -> Vec3<F64>? {
   if sum.length() >= clear_share * total_length { sum.normalize() } else { none }
 }
 
-// Whether the triangles face against a unit vector by more than slivers and rounding explain.
-fn faces_against(triangles: [Triangle], front: Vec3<F64>) -> Bool {
+// Whether the triangles face against a unit vector by more than slivers explain.
+fn faces_against(triangles: [Facet], front: Vec3<F64>) -> Bool {
   var area = 0.0, backward_area = 0.0, backward_width = 0.0
   for each in triangles {
     facing = normal_of(each).dot(front)
     area += facing.abs()
-    if facing < 0.0 {
-      unexplained = max(-facing - rounding_error(each, front), 0.0)
-      backward_area += unexplained
 
-      // An inexact `front` can tip a triangle that's at right angles to it a hair backward.
-      if unexplained > 1e-12 * normal_of(each).length() {
-        backward_width = max(backward_width, width_of(each))
-      }
+    // An inexact `front` can tip a triangle that's at right angles to it a hair backward.
+    if facing < 0.0 and -facing > 1e-12 * normal_of(each).length() {
+      backward_area -= facing
+      backward_width = max(backward_width, width_of(each))
     }
   }
 
@@ -192,33 +210,20 @@ fn faces_against(triangles: [Triangle], front: Vec3<F64>) -> Bool {
 }
 
 // The longest side of the face's bounds.
-fn size_of(triangles: [Triangle]) -> F64 {
-  var low = point(triangles[0].a), high = low
+fn size_of(triangles: [Facet]) -> F64 {
+  var low = triangles[0].a, high = low
   for each in triangles {
     for corner in [each.a, each.b, each.c] {
-      low = low.min(point(corner))
-      high = high.max(point(corner))
+      low = low.min(corner)
+      high = high.max(corner)
     }
   }
 
   (high - low).max_abs_component()
 }
 
-fn width_of(triangle: Triangle) -> F64 {
-  geometry.width(point(triangle.a), point(triangle.b), point(triangle.c))
-}
+fn width_of(triangle: Facet) -> F64 { geometry.width(triangle.a, triangle.b, triangle.c) }
 
-fn normal_of(triangle: Triangle) -> Vec3<F64> {
-  geometry.normal(point(triangle.a), point(triangle.b), point(triangle.c))
-}
-
-// How much rounding the corners to 32-bit floats may have changed `normal_of(triangle).dot(front)`.
-// This matters for a small face that's far from the origin.
-fn rounding_error(triangle: Triangle, front: Vec3<F64>) -> F64 {
-  (a, b, c) = (point(triangle.a), point(triangle.b), point(triangle.c))
-  [(a, c - b), (b, a - c), (c, b - a)].sum(((corner, opposite_side)) => {
-    F64(F32.epsilon()) * corner.abs().dot(opposite_side.cross(front).abs())
-  })
-}
+fn normal_of(triangle: Facet) -> Vec3<F64> { geometry.normal(triangle.a, triangle.b, triangle.c) }
 
 fn point(corner: Vertex) -> Vec3<F64> { corner.position.point() }

@@ -15,7 +15,12 @@ fn corners_at(points: [Vec3<F64>]) -> List<Vertex> {
   points.map(each => each.to_f32()).map(at => Vertex { position: xyz(at.x, at.y, at.z) })
 }
 
-fn folds(points: [Vec3<F64>]) -> Bool { is_folded(fan(corners_at(points))) }
+fn folds(points: [Vec3<F64>]) -> Bool {
+  stored = corners_at(points)
+  is_folded(List.filled_by(points.size, i => {
+    Position { written: points[i], stored: stored[i].position }
+  }))
+}
 
 fn flat(points: [(F64, F64)], z: F64 = 0.0) -> List<Vec3<F64>> {
   points.map(((x, y)) => vec3(x, y, z))
@@ -101,16 +106,19 @@ test "slivers add up" {
   expect folds(flat([(0.0, 0.0), bottom] + corners + [left]))
 }
 
-// At 2^23 each corner may be off by 1, so rounding explains a dent of 2: the middle moved in, and
-// the ends moved out. With a side of 64, the 0.1% is worth only 0.128 more.
-test "far from the origin, a dent is excused only as far as rounding explains it" {
+// From 2^23 on, 32-bit floats only hold whole numbers. With a side of 64, 0.1% of the area is a
+// dent of 0.128.
+test "far from the origin, a dent is excused only if it's a sliver as written or as stored" {
   plane = each(planes)
-  low = each(8_388_608.0, -8_388_608.0)
-  expect not folds(laid_out(dented_square(64.0, depth: 2.0, low), plane))
-  expect folds(laid_out(dented_square(64.0, depth: 3.0, low), plane))
+  low = each(8_388_608.0, -8_388_700.0)
+  expect folds(laid_out(dented_square(64.0, depth: each(1.0, 2.0, 3.0), low), plane))
 
-  // Nearer in, rounding explains a dent of only 1.75.
-  expect folds(laid_out(dented_square(64.0, depth: 2.0, low: low * 0.875), plane))
+  // Each of these is stored with a dent of 1.
+  expect not folds(laid_out(dented_square(64.0, depth: 0.127, low: low + 0.4), plane))
+  expect folds(laid_out(dented_square(64.0, depth: 0.129, low: low + 0.4), plane))
+
+  // This one is stored with none.
+  expect not folds(laid_out(dented_square(64.0, depth: 0.4, low), plane))
 }
 
 test "rounding along a side doesn't excuse a dent across it" {
@@ -152,8 +160,8 @@ test "a square of rough terrain never folds, whichever corner is first and which
   }))
 }
 
-// A model of README.md's rule for bent faces, in exact integers. In a cube this small, neither the
-// allowance for slivers nor the one for rounding excuses any triangle.
+// A model of README.md's rule for bent faces, in exact integers. In a cube this small, the
+// allowance for slivers excuses no triangle.
 type CubeLine = Int where 0 <= it <= 2
 type CubeFace = List<[CubeLine; 3]> where 4 <= it.size <= 6
 
@@ -230,13 +238,15 @@ fn dented_saddle(side: F64, depth: F64, low: F64 = 0.0) -> List<Vec3<F64>> {
   List.filled_by(5, i => vec3(square[i].0, square[i].1, heights[i]))
 }
 
-test "a sharply bent face has the same allowances for slivers and for rounding" {
+test "a sharply bent face has the same allowance for slivers, as written or as stored" {
   expect not folds(dented_saddle(1000.0, depth: 1.99))
   expect folds(dented_saddle(1000.0, depth: 2.01))
 
-  low = each(8_388_608.0, -8_388_608.0)
-  expect not folds(dented_saddle(64.0, depth: 2.0, low))
-  expect folds(dented_saddle(64.0, depth: 3.0, low))
+  low = each(8_388_608.0, -8_388_700.0)
+  expect folds(dented_saddle(64.0, depth: each(1.0, 2.0, 3.0), low))
+  expect not folds(dented_saddle(64.0, depth: 0.127, low: low + 0.4))
+  expect folds(dented_saddle(64.0, depth: 0.129, low: low + 0.4))
+  expect not folds(dented_saddle(64.0, depth: 0.4, low))
 }
 
 test "a sliver is allowed even if it's the face's largest triangle" {
@@ -280,12 +290,15 @@ test "a sliver may be 1/500 of the face's size wide, and no more" {
   expect folds(laid_out(floor, plane)) == (depth > 1.0)
 }
 
-test "a wider triangle is excused only if rounding explains all of it" {
-  // Rounding explains a dent of 2, and 0.1% of the area would cover 1.024 more.
+test "far from the origin, a sliver may be no wider" {
+  // Both notches are stored 2 deep.
+  depth = each(1.0, 1.000001)
+  floor = notched_floor(depth).map(((x, y)) => (x, y + 8_388_608.5))
+  expect folds(laid_out(floor, each(planes))) == (depth > 1.0)
+
   low = 8_388_608.0
-  depth = each(2.0, 3.0)
-  expect folds(flat(dented_square(512.0, depth, low))) == (depth == 3.0)
-  expect folds(dented_saddle(512.0, depth, low)) == (depth == 3.0)
+  expect folds(flat(dented_square(512.0, depth: each(2.0, 3.0), low)))
+  expect folds(dented_saddle(512.0, depth: each(2.0, 3.0), low))
 }
 
 test "a wide triangle at right angles to the face's direction isn't backward" {
@@ -380,7 +393,7 @@ test "a face with holes is covered exactly once, in any plane and at any scale" 
   if found is some(new) { expect count_flat(shape, new.pieces) == 0 }
 }
 
-test "a notch is recut however small it is, even if rounding could explain it" {
+test "a notch is recut however small it is, and however far from the origin" {
   plane = each(planes)
   expect is_recut(laid_out(notched_floor(each(1.0, 1e-45)), plane))
   expect not is_recut(laid_out(notched_floor(each(0.0, -1e-45)), plane))

@@ -536,6 +536,14 @@ test "a convex face that only rounding dents is packed" with scenarios {
   with_tool(() => { expect pack_text(model) == CommandResult {} })
 }
 
+test "a dent that the modeling tool's own rounding left is refused, or recut" with scenarios {
+  model = on_map([(0.0, 0.0), (2.0, 0.5), (4.0, 0.5), (4.0, 4.0), (0.0, 4.0)])
+  with_tool(() => {
+    expect pack_text(model) == not_convex_at(6)
+    expect pack_concave(model) == CommandResult {}
+  })
+}
+
 fn pack_with(model: Str, options: Str) -> CommandResult {
   write_file("in", model)
   run_command("pack in -o out {options}")

@@ -189,13 +189,12 @@ fn Reader.read_face(edit self, arguments: [u8]) -> List<Triangle> {
     return facing_outward(recut.triangles, @options.scale)
   }
 
-  triangles = faces.fan(corners)
-  if faces.is_folded(triangles) {
+  if faces.is_folded(@face_positions) {
     fail if @options.may_recut { Mistake.cannot_recut } else { Mistake.not_convex }
   }
 
   @widest_turned.add_fan(@face_positions, @line_number)
-  facing_outward(triangles, @options.scale)
+  facing_outward(faces.fan(corners), @options.scale)
 }
 
 // A mirror turns every triangle inside out, and swapping two of its corners turns it back.
