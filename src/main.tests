@@ -544,6 +544,24 @@ test "a dent that the modeling tool's own rounding left is refused, or recut" wi
   })
 }
 
+const floor_and_hole = "v 0 0 0\nv 1000 0 0\nv 1000 1000 0\nv 0 1000 0\n"
+  + "v 500 400 0\nv 500 401 0\nv 501 401 0\nv 501 400 0\n"
+
+test "a large floor with a small hole needs --concave" with scenarios {
+  model = floor_and_hole + "f 1 5 6 7 8 5 1 2 3 4\n"
+  with_tool(() => {
+    expect pack_text(model) == not_convex_at(9)
+    expect pack_concave(model) == CommandResult {}
+  })
+}
+
+test "--concave refuses a small hole that runs the wrong way" with scenarios {
+  with_tool(() => {
+    expect pack_concave(floor_and_hole + "f 1 5 8 7 6 5 1 2 3 4\n")
+      == failed(1, "in:9: this face crosses itself or is too bent")
+  })
+}
+
 fn pack_with(model: Str, options: Str) -> CommandResult {
   write_file("in", model)
   run_command("pack in -o out {options}")
