@@ -2,7 +2,8 @@ import math { tau }
 import random
 import ./samples { numbered, triangle, uv, xyz }
 import ./shapes {
-  Spot, count_flat, exact_fan, expect_exact_cut, restarted, touches_itself, with_holes,
+  Spot, count_flat, exact_fan, expect_exact_cut, restarted, returns_to_a_spot, touches_itself,
+  with_holes,
 }
 
 test "a face is cut from its first corner" {
@@ -258,21 +259,27 @@ test "a sliver is allowed even if it's the face's largest triangle" {
 
 type FloorSide = Int where 50 <= it <= 2500
 
-// The floor's outline wanders about near its first corner. As a saddle, the face can only be
-// accepted by its direction, which is straight up.
-test "backward triangles are excused just if they're small and thin, in a flat face or a bent one" (
+// The floor's outline wanders about near its first corner, and then goes back to it, or misses it
+// by a gap that's too small to change any area. As a saddle, the face can only be accepted by its
+// direction, which is straight up.
+test "backward triangles are excused just if they're small and thin, and the face never comes back" (
   floors: List<(GridFace, FloorSide, FloorSide)>,
 ) {
+  gap = each(0.0, 1e-30)
   for (detour, length, depth) in floors {
-    start = [(0, 0)] + detour.map(((x, y)) => (Int(x), Int(y))) + [(0, 0)]
-    triangles = exact_fan(start + [(length, 0), (length, depth), (0, depth)])
+    start = [(0, 0)] + detour.map(((x, y)) => (Int(x), Int(y)))
+    outside = [(length, 0), (length, depth), (0, depth)]
+    triangles = exact_fan(start + [(0, 0)] + outside)
     backward = triangles.filter(each => each.turn < 0)
     is_small = 1000 * backward.sum(each => -each.turn) <= triangles.sum(each => each.turn.abs())
+    has_allowance = not returns_to_a_spot(start + (if gap > 0.0 { [] } else { [(0, 0)] }) + outside)
     for rise in [0, 2 * min(length, depth)] {
       size = max(max(length, depth), rise)
       is_thin = not backward.any(each => each.is_wider(size, divisor: 500))
-      rest = [(length, 0, rise), (length, depth, 0), (0, depth, rise)]
-      expect folds(bent(start.map(((x, y)) => (x, y, 0)) + rest)) == not (is_small and is_thin)
+      is_excused = if has_allowance { is_small and is_thin } else { backward.is_empty() }
+      rest = bent([(length, 0, rise), (length, depth, 0), (0, depth, rise)])
+      face = bent(start.map(((x, y)) => (x, y, 0))) + [vec3(gap, 0.0, 0.0)] + rest
+      expect folds(face) == not is_excused
     }
   }
 }

@@ -1,7 +1,7 @@
 import random
 import ./geometry
 import ./samples { numbered, triangle, uv, xyz }
-import ./shapes { Placed, is_too_concave, with_divided_sides }
+import ./shapes { Placed, is_too_concave, restarted, with_divided_sides }
 
 // Returns each triangle with its material.
 fn read_all(model: Str, options: Options = Options {}) -> List<(Text, Triangle)> {
@@ -197,6 +197,26 @@ test "at any distance, a face is refused just if it's too concave both as writte
   var rng = random.new(seed)
   for _ in 0..50 {
     shape = with_divided_sides(edit rng, size: 8 << rng.below(12))
+    expect_refused_just_if_too_concave(Placed.anywhere(edit rng, shape), plane: rng.below(3))
+  }
+}
+
+// The hole may run either way, be left by its seam or by another path, and be too small to store.
+test "a floor with a hole or a loop, however small, is refused just if it's too concave" (
+  seed: u32,
+) {
+  var rng = random.new(seed)
+  for _ in 0..50 {
+    side = 64 << rng.below(14)
+    (x, y) = (rng.below(side - 16), rng.below(side - 16))
+    hole = List.filled_by(rng.between(3, 5), _ => (x + rng.below(16), y + rng.below(16)))
+    way_back = [hole[0], (0, 0)].filter(_ => rng.chance(0.7))
+    floor = [(0, 0)] + hole + way_back + [(side, 0), (side, side), (0, side)]
+    first = if rng.chance(0.7) { 0 } else { rng.below(floor.size) }
+    var shape = restarted(floor, first, step: 2 * rng.below(2) - 1)
+    if rng.chance(0.3) { shape.push(shape[0]) }
+
+    shape = shape.flat_map(spot => List.filled(if rng.chance(0.1) { 2 } else { 1 }, spot))
     expect_refused_just_if_too_concave(Placed.anywhere(edit rng, shape), plane: rng.below(3))
   }
 }

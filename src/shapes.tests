@@ -70,9 +70,21 @@ pub fn is_too_concave(shape: [Spot]) -> Bool {
   fronts = [largest.turn, direction][..if 4 * direction.abs() >= area { 2 } else { 1 }]
   not fronts.any(front => {
     backward = triangles.filter(each => each.turn * front < 0)
-    1000 * backward.sum(each => each.turn.abs()) <= area
-      and not backward.any(each => each.is_wider(size, divisor: 500))
+    is_small = 1000 * backward.sum(each => each.turn.abs()) <= area
+    is_thin_enough = not backward.any(each => each.is_wider(size, divisor: 500))
+    if returns_to_a_spot(shape) { backward.is_empty() } else { is_small and is_thin_enough }
   })
+}
+
+// Whether a step arrives where the outline has been before, unless it stays on its first to the
+// end.
+pub fn returns_to_a_spot(shape: [Spot]) -> Bool {
+  for i in 1..shape.size {
+    is_ending = shape[i..].all(spot => spot == shape[0])
+    if shape[i] != shape[i - 1] and shape[..i].has(shape[i]) and not is_ending { return true }
+  }
+
+  false
 }
 
 fn span(numbers: [Int]) -> Int {
