@@ -1,7 +1,10 @@
 # Notes
 
 ## Open questions
-None.
+1. Which positions say whether a face comes back to one that it has left? The ticket doesn't say. The test
+   as stored goes by the stored ones, and the test as written by the written ones, so that rounding alone
+   can't cost a convex face its allowance for slivers. The price is that a small hole can still pass
+   for slivers, if every position on its seam is written a little differently on the way back.
 
 ## Rules that must always hold
 1. Every triangle appears exactly once, with its material and facing direction unchanged, within
@@ -28,6 +31,8 @@ None.
     its size squared, however finely it's drawn. That's judged apart as it's written and as it's stored.
 15. A face that's too concave both as written and as stored never packs with its usual cut, however far
     from the origin it is, and however finely it's drawn.
+16. A face that comes back to a position that it has left, other than by ending on its first, has no
+    allowance for slivers. One that counts as having no area is still kept.
 
 ## Other rules
 - `v`, `vt`, `vn`, `f` and `usemtl` are read. `o`, `g`, `s`, `mg`, `mtllib`, `maplib` and `usemap` are

@@ -69,7 +69,9 @@ direction. The face is accepted if both of these hold:
 
 A face is also accepted if none of its triangles faces against the largest of them. Either way, there's
 an allowance for slivers. Backward triangles don't count if none is wider than 1/500 of the face's size,
-and they add up to at most 0.1% of its area.
+and they add up to at most 0.1% of its area. A face gets no such allowance if it comes back to a position
+that it has left, other than by ending on its first. So a hole, whose seam does that, isn't taken for
+slivers, however small it is.
 
 A face is accepted too if it counts as having no area, which is when both of these hold of its usual
 triangles:
@@ -172,9 +174,9 @@ From the mesh to the file, and back:
 - The two ends of `pack`: that the model's file reaches the reader as its lines, and that the
   encoder's bytes reach the output.
 - Which models are accepted, and the message for each mistake in a model or fault in a file.
-- Which bent and concave faces are refused. Drawn faces, near the origin and far from it, are compared
-  with a model in integers. The quarter, the allowance for slivers, and what counts as no area are tested
-  just inside and just outside their limits.
+- Which bent and concave faces are refused. Drawn faces, near the origin and far from it, with holes and
+  without, are compared with a model in integers. The quarter, the allowance for slivers, and what counts
+  as no area are tested just inside and just outside their limits.
 - Which faces are recut, and that their triangles cover the outline exactly once, face forward and have
   some area. Every outline of five corners on a small grid, and drawn ones with holes, repeats and
   crossings, go to a slow judge in integers. test/concave.py checks and times faces of 20,000 corners.

@@ -205,8 +205,25 @@ fn faces_against(triangles: [Facet], front: Vec3<F64>) -> Bool {
     }
   }
 
+  if backward_area == 0.0 { return false }
+
+  // A small hole's backward triangles are as thin as slivers, so only its seam gives it away.
   backward_area > sliver_share * area
-    or (backward_width > 0.0 and backward_width > size_of(triangles) / sliver_divisor)
+    or backward_width > size_of(triangles) / sliver_divisor
+    or comes_back(triangles)
+}
+
+// Whether a fan's face comes back to a position that it has left, other than by ending on its
+// first.
+fn comes_back(triangles: [Facet]) -> Bool {
+  var stops = [triangles[0].a, triangles[0].b] + triangles.map(each => each.c)
+  stops.dedup()
+  if stops.last() == triangles[0].a { _ = stops.pop() }
+
+  count = stops.size
+  stops.sort_with((a, b) => (a.x, a.y, a.z) < (b.x, b.y, b.z))
+  stops.dedup()
+  stops.size < count
 }
 
 // The longest side of the face's bounds.

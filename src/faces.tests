@@ -265,14 +265,15 @@ type FloorSide = Int where 50 <= it <= 2500
 test "backward triangles are excused just if they're small and thin, and the face never comes back" (
   floors: List<(GridFace, FloorSide, FloorSide)>,
 ) {
-  gap = each(0.0, 1e-30)
+  gap = each(0.0, -1e-30)  // On this side, it adds no backward triangle.
   for (detour, length, depth) in floors {
     start = [(0, 0)] + detour.map(((x, y)) => (Int(x), Int(y)))
     outside = [(length, 0), (length, depth), (0, depth)]
     triangles = exact_fan(start + [(0, 0)] + outside)
     backward = triangles.filter(each => each.turn < 0)
     is_small = 1000 * backward.sum(each => -each.turn) <= triangles.sum(each => each.turn.abs())
-    has_allowance = not returns_to_a_spot(start + (if gap > 0.0 { [] } else { [(0, 0)] }) + outside)
+    has_allowance =
+      not returns_to_a_spot(start + (if gap == 0.0 { [(0, 0)] } else { [] }) + outside)
     for rise in [0, 2 * min(length, depth)] {
       size = max(max(length, depth), rise)
       is_thin = not backward.any(each => each.is_wider(size, divisor: 500))
@@ -295,6 +296,25 @@ test "a sliver may be 1/500 of the face's size wide, and no more" {
   depth = each(1.0, 1.000001)
   floor = notched_floor(depth).map(((x, y)) => (x * scale, y * scale))
   expect folds(laid_out(floor, plane)) == (depth > 1.0)
+}
+
+test "a face that repeats a position straight away, or ends on its first, keeps its allowance" {
+  floor = notched_floor(depth: 0.5)
+  at = each(0..floor.size)
+  ending = [floor[0]].repeat(each(0..3))
+  expect not folds(flat(floor[..at + 1] + floor[at..] + ending))
+}
+
+test "a face that comes back to any position has no allowance, even if it writes 0 as -0" {
+  floor = notched_floor(depth: 0.5)
+  expect folds(flat(floor + [(0.0, 250.0), (each(0.0, -0.0), 500.0)]))
+  expect folds(flat(floor + [(each(0.0, -0.0), 0.0), (0.0, 250.0)]))
+  expect not folds(flat(floor + [(0.0, 250.0), (0.0, 499.0)]))
+}
+
+test "a face that comes back only as it's stored, or that has no area, is kept" {
+  expect not folds(flat(notched_floor(depth: 0.5) + [(0.0, 250.0), (0.0, 500.000001)]))
+  expect not folds(flat([(0.0, 0.0), (9999.0, 0.0), (5000.0, 0.1), (9999.0, 0.0), (1.0, 0.0)]))
 }
 
 test "far from the origin, a sliver may be no wider" {
