@@ -3,7 +3,8 @@ import random
 import server/scenarios {
   CommandResult, check_all_or_nothing, read_file, read_file_bytes, run_command, write_file,
 }
-import ./samples { numbered, packed, triangle, with_one_layout, xyz }
+import ./geometry
+import ./samples { numbered, packed, triangle, triangles_of, with_one_layout, xyz }
 import ./vertex { Triangle, Vertex }
 
 const crate: [u8] = embed "../examples/crate.obj"
@@ -559,6 +560,30 @@ test "--concave refuses a small hole that runs the wrong way" with scenarios {
   with_tool(() => {
     expect pack_concave(floor_and_hole + "f 1 5 8 7 6 5 1 2 3 4\n")
       == failed(1, "in:9: this face crosses itself or is too bent")
+  })
+}
+
+// A 2 m square with a corner partway along two sides. Its new cut has a sliver that rounding
+// spoils.
+const divided_square =
+  "v 300 300 0\nv 299.0118 299.8471 0\nv 298.0235 299.6942 0\nv 298.1764 298.706 0\n"
+    + "v 298.3293 297.7177 0\nv 300.3058 298.0235 0\nf 1 2 3 4 5 6\n"
+
+test "a square that packs without --concave packs with it, and no triangle is backward"
+    with scenarios {
+  with_tool(() => {
+    expect pack_text(divided_square) == CommandResult {}
+    expect pack_concave(divided_square) == CommandResult {}
+    expect run_command("validate out")
+      == CommandResult { stdout: "valid: 1 part, 6 vertices, 4 triangles, 16-bit indices\n" }
+
+    file = read_file_bytes("out") else panic("it was just written")
+    for Triangle { a, b, c } in triangles_of(decoder.decode(file).groups[0].parts[0]) {
+      expect geometry.normal(a.position.point(), b.position.point(), c.position.point()).z > 0.0
+    }
+
+    expect pack_text(run_command("print out").stdout) == CommandResult {}
+    expect read_file_bytes("out") == file
   })
 }
 
