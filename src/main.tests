@@ -3,8 +3,11 @@ import random
 import server/scenarios {
   CommandResult, check_all_or_nothing, read_file, read_file_bytes, run_command, write_file,
 }
+import ./faces { recut }
 import ./geometry
 import ./samples { numbered, packed, triangle, triangles_of, with_one_layout, xyz }
+import ./shapes { Placed, Spot, span, with_halved_sides }
+import ./sweep { Piece }
 import ./vertex { Triangle, Vertex }
 
 const crate: [u8] = embed "../examples/crate.obj"
@@ -584,6 +587,72 @@ test "a square that packs without --concave packs with it, and no triangle is ba
 
     expect pack_text(run_command("print out").stdout) == CommandResult {}
     expect read_file_bytes("out") == file
+  })
+}
+
+fn new_cut(face: Placed) -> List<Piece>? {
+  corners = face.stored.map(((x, y)) => Vertex { position: xyz(0.0, F32(x) / 8.0, F32(y) / 8.0) })
+  recut(corners)?.pieces
+}
+
+// The square of the width of a cut's widest spoiled triangle, or none if it has none.
+fn widest_spoiled(face: Placed, cut: [Piece], model_size: Int) -> F64? {
+  widths = cut.filter_map(at => {
+    written = [at.a, at.b, at.c].map(i => in_space(face.written[i]))
+    stored = [at.a, at.b, at.c].map(i => in_space(face.stored[i]))
+    if not is_spoiled(written, stored, model_size) { return none }
+
+    sides = List.filled_by(3, i => minus(written[i], written[(i + 1) % 3]))
+    longest = try sides.map(side => dot(side, side)).max()
+    F64(dot(exact_normal(written), exact_normal(written))) / F64(longest)
+  })
+
+  widths.max_by(width => width)
+}
+
+fn in_space(spot: Spot) -> Eighths { [0, spot.0, spot.1] }
+
+// Few faces have a new cut that rounding could spoil, so this has several tries at finding one.
+fn face_at_risk(edit rng: random.Rng, start: Spot) -> Placed {
+  loop {
+    face = Placed.at(start, with_halved_sides(edit rng, size: 64 << rng.below(8)))
+    is_at_risk = new_cut(face) is some(cut) and widest_spoiled(face, cut, model_size: 0) is not none
+    if is_at_risk or rng.chance(0.02) { return face }
+  }
+}
+
+test "--concave finds a face spoiled just if its cut is, and it'd be refused without the option" (
+  seed: u32,
+) with scenarios {
+  var rng = random.new(seed)
+  with_tool(() => {
+    for _ in 0..20 {
+      start = (8 << rng.between(22, 24), -(8 << rng.between(23, 24)))
+      drawn = List.filled_by(rng.between(1, 3), _ => face_at_risk(edit rng, start))
+
+      // A face that's only a point can make the model so large that some triangles don't show.
+      outlier = Placed.at(start, List.filled(3, (rng.below(1 << rng.between(12, 22)), 0)))
+      faces =
+        drawn.filter(face => not face.is_too_concave() or new_cut(face) is not none) + [outlier]
+      spots = faces.flat_map(face => face.stored)
+      size = max(span(spots.map(spot => spot.0)), span(spots.map(spot => spot.1)))
+      var model = "", refusals = List<(F64, CommandResult)>()
+      for face in faces {
+        model.add(face.text(plane: 0))
+        usual = List.filled_by(face.stored.size - 2, i => Piece { a: 0, b: i + 1, c: i + 2 })
+        packs_without = not face.is_too_concave() and widest_spoiled(face, usual, size) is none
+        width = widest_spoiled(face, new_cut(face) else usual, size) else continue
+        if not packs_without { refusals.push((width, spoiled_at(model.count("\n")))) }
+      }
+
+      outcome = pack_concave(model)
+      if refusals.max_by(each => each.0) is some((widest, _)) {
+        expect refusals.has((widest, outcome))
+        expect pack_text(model).exit_code == 1
+      } else {
+        expect outcome == CommandResult {}
+      }
+    }
   })
 }
 

@@ -1,7 +1,7 @@
 import random
 import ./geometry
 import ./samples { numbered, triangle, uv, xyz }
-import ./shapes { Placed, is_too_concave, restarted, with_divided_sides }
+import ./shapes { Placed, anywhere, restarted, with_divided_sides }
 
 // Returns each triangle with its material.
 fn read_all(model: Str, options: Options = Options {}) -> List<(Text, Triangle)> {
@@ -171,7 +171,7 @@ test "a face that can't be cut without turning a triangle over is refused" {
 fn expect_refused_just_if_too_concave(face: Placed, plane: Int) {
   model = face.text(plane)
   line = face.written.size + 1
-  if not (is_too_concave(face.written) and is_too_concave(face.stored)) {
+  if not face.is_too_concave() {
     expect read_all(model).size == face.written.size - 2
     expect read_all(model, Options { may_recut: true }).size == face.written.size - 2
     return
@@ -197,7 +197,7 @@ test "at any distance, a face is refused just if it's too concave both as writte
   var rng = random.new(seed)
   for _ in 0..50 {
     shape = with_divided_sides(edit rng, size: 8 << rng.below(12))
-    expect_refused_just_if_too_concave(Placed.anywhere(edit rng, shape), plane: rng.below(3))
+    expect_refused_just_if_too_concave(Placed.at(anywhere(edit rng), shape), plane: rng.below(3))
   }
 }
 
@@ -217,7 +217,7 @@ test "a floor with a hole or a loop, however small, is refused just if it's too 
     if rng.chance(0.3) { shape.push(shape[0]) }
 
     shape = shape.flat_map(spot => List.filled(if rng.chance(0.1) { 2 } else { 1 }, spot))
-    expect_refused_just_if_too_concave(Placed.anywhere(edit rng, shape), plane: rng.below(3))
+    expect_refused_just_if_too_concave(Placed.at(anywhere(edit rng), shape), plane: rng.below(3))
   }
 }
 

@@ -58,7 +58,7 @@ pub fn FlatTriangle.is_wider(self, size: i128, divisor: i128) -> Bool {
 }
 
 // README.md's tests for a concave face, as they come out for a flat one.
-pub fn is_too_concave(shape: [Spot]) -> Bool {
+fn is_too_concave(shape: [Spot]) -> Bool {
   triangles = exact_fan(shape)
   size = max(span(shape.map(spot => spot.0)), span(shape.map(spot => spot.1)))
   area = triangles.sum(each => each.turn.abs())
@@ -87,7 +87,7 @@ pub fn returns_to_a_spot(shape: [Spot]) -> Bool {
   false
 }
 
-fn span(numbers: [Int]) -> Int {
+pub fn span(numbers: [Int]) -> Int {
   sorted = numbers.sorted()
   sorted[sorted.size - 1] - sorted[0]
 }
@@ -103,14 +103,30 @@ pub fn with_divided_sides(edit rng: random.Rng, size: Int) -> List<Spot> {
   })
 }
 
-// A shape in eighths of a unit, at any distance up to where 32-bit floats only hold even numbers.
+// A few corners at random, with another in the middle of each side, or a step away from there.
+pub fn with_halved_sides(edit rng: random.Rng, size: Int) -> List<Spot> {
+  halves = List.filled_by(rng.between(3, 4), _ => (rng.below(size / 2), rng.below(size / 2)))
+  sides_of(halves).flat_map(((from, to)) => {
+    step = if rng.chance(0.4) { rng.between(-2, 2) } else { 0 }
+    [(2 * from.0, 2 * from.1), (from.0 + to.0 + step, from.1 + to.1)]
+  })
+}
+
+// A shape in eighths of a unit.
 pub data Placed { written: List<Spot>, stored: List<Spot> }
 
-pub fn Placed.anywhere(edit rng: random.Rng, shape: [Spot]) -> Placed {
-  start = List.filled_by(2, _ => rng.between(-1, 1) * (8 << rng.between(19, 24)))
-  written = shape.map(((x, y)) => (start[0] + x, start[1] + y))
+pub fn Placed.at(start: Spot, shape: [Spot]) -> Placed {
+  written = shape.map(((x, y)) => (start.0 + x, start.1 + y))
   Placed { written, stored: written.map(((x, y)) => (as_stored(x), as_stored(y))) }
 }
+
+// At any distance from the origin, up to where 32-bit floats only hold even numbers.
+pub fn anywhere(edit rng: random.Rng) -> Spot {
+  start = List.filled_by(2, _ => rng.between(-1, 1) * (8 << rng.between(19, 24)))
+  (start[0], start[1])
+}
+
+pub fn Placed.is_too_concave(self) -> Bool { is_too_concave(@written) and is_too_concave(@stored) }
 
 fn as_stored(eighths: Int) -> Int { F32(eighths).to_int() else panic("it's finite") }
 
