@@ -9,7 +9,8 @@
 ## Rules that must always hold
 1. Every triangle appears exactly once, with its material and facing direction unchanged, within
    README.md's limits. In a mirrored model, what faced outward still does. No model packs with a spoiled
-   triangle, and no model is ever moved, other than by `--scale`.
+   triangle, other than in a recut face that would pack without `--concave`. No model is ever moved, other
+   than by `--scale`.
 2. Corners merge only when all their stored attributes match, so sharp edges and texture seams
    survive. Within a part, corners that do match are always merged.
 3. No index ever reaches beyond its own part's vertices.
@@ -33,6 +34,7 @@
     from the origin it is, and however finely it's drawn.
 16. A face that comes back to a position that it has left, other than by ending on its first, has no
     allowance for slivers. One that counts as having no area is still kept.
+17. A model that packs without `--concave` also packs with it.
 
 ## Other rules
 - `v`, `vt`, `vn`, `f` and `usemtl` are read. `o`, `g`, `s`, `mg`, `mtllib`, `maplib` and `usemap` are
@@ -71,7 +73,8 @@
   refused with `--concave` too. A unit square with two opposite corners raised by 2.75 is one.
 - Repeated triangles and those that are written with no area are kept. Positions that no face uses are
   dropped, and don't count toward the bounds or the model's size. A model with no faces is refused.
-- Of the faces that have a spoiled triangle, the one with the widest is named.
+- Of the faces that are refused for a spoiled triangle, the one with the widest is named. In a recut face,
+  that's the widest in its new cut.
 - Faces of one material that have different attributes go in separate parts.
 - Within a group, triangles keep the model's order. Where a group is divided, a corner that two parts
   use is stored in both.

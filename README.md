@@ -53,7 +53,8 @@ triangle as stored. It's *spoiled* if both of these hold:
 
 `pack` then exits with 1, names the line of a face that has a spoiled triangle, and says to move the
 model nearer the origin. It never moves the model itself, and it reports any other mistake first. A
-model whose bounds hold the origin is never refused for this.
+model whose bounds hold the origin is never refused for this, and
+[`--concave`](#recutting-with---concave) has one exception.
 
 `print` writes the fewest digits that give each stored number. Far from the origin, those can describe
 a spoiled triangle. If they would, it writes every position of that file with the fewest digits that
@@ -114,8 +115,11 @@ A face isn't recut if:
   triangles, so a very rough face can fail though another cut would pass.
 
 Such a face gets the verdict that it would without the option. If that's a refusal, `pack` exits with 1,
-names its line, and says that it crosses itself or is too bent. Spoiled triangles are judged on the cut
-that's stored, and on no other.
+names its line, and says that it crosses itself or is too bent.
+
+A model that packs without `--concave` also packs with it. So a recut face is refused only if its new cut
+has a spoiled triangle, and the face would also be refused without the option, as not convex or as
+spoiled. Otherwise its new cut is stored. That's the one way that a spoiled triangle can be packed.
 
 A face of 20,000 corners is packed or refused within 10 seconds, whatever its shape. The slowest that
 was tried takes a quarter of a second, though a jagged one of a million corners can take two minutes.
@@ -180,8 +184,10 @@ From the mesh to the file, and back:
 - Which faces are recut, and that their triangles cover the outline exactly once, face forward and have
   some area. Every outline of five corners on a small grid, and drawn ones with holes, repeats and
   crossings, go to a slow judge in integers. test/concave.py checks and times faces of 20,000 corners.
-- That no model packs with a spoiled triangle, and that none whose bounds hold the origin is refused for
-  one. Drawn models are compared with a model in integers, and each limit is tried from both sides.
+- That no model packs with a spoiled triangle, but for the exception in `--concave`, and that none whose
+  bounds hold the origin is refused for one. Drawn models are compared with a model in integers, and each
+  limit is tried from both sides.
+- That a model which packs without `--concave` also packs with it.
 - That a part is divided only when the next triangle doesn't fit. The largest part that a test
   packs has 1.1 million vertices, so the 32-bit limit itself is tried only on the decoder.
 - What `validate`, `bounds` and `print` write, and that printing a file which `pack` made, and packing

@@ -481,7 +481,8 @@ test "a face that isn't recut packs as it does without --concave" with scenarios
   with_tool(() => { expect packs_like(model, plain: model) })
 }
 
-test "spoiled triangles are judged on the cut that's stored, and on no other" with scenarios {
+test "a concave face is refused if its new cut is spoiled, but not if only its usual one is"
+    with scenarios {
   dart = "v 500003 5000010 0\nv 500001 5000000.3 0\nv 500002 5000000.7 0\nv 500000 5000000.2 0\n"
   with_tool(() => {
     expect pack_concave(dart + "f 1 2 3 4\n") == spoiled_at(5)

@@ -4,8 +4,9 @@ import ./bounds { Bounds }
 import ./faces
 import ./mesh { MaterialName, Surface }
 import ./obj_spec { Context, Step }
-import ./rounding { Position, WidestTurned }
+import ./rounding { Position, Suspect, Suspects }
 import ./scaling { Scale, unscaled }
+import ./sweep { Piece }
 import ./vertex { Coordinate, Layout, Triangle, Uv, Vertex, Xyz }
 
 pub table Mistake   | message: LogLine {
@@ -42,7 +43,7 @@ pub type Reader {
   uvs: List<Uv> = [],
   surface: Surface = Surface { material: [], layout: Layout { has_normal: false, has_uv: false } },
   line_number: Int = 0,
-  widest_turned: WidestTurned = WidestTurned.new(),
+  suspects: Suspects = Suspects.new(),
 
   // The positions of the latest face's corners. It's a field so that faces can share its memory.
   face_positions: List<Position> = [],
@@ -95,7 +96,7 @@ pub fn Reader.finish(self) {
 
 // Fails if rounding spoiled a triangle. It takes the bounds of all the model's faces.
 pub fn Reader.check_rounding(self, model: Bounds) {
-  if @widest_turned.spoiled_line(model) is some(line) { fail Error { line, mistake: :spoiled } }
+  if @suspects.spoiled_line(model) is some(line) { fail Error { line, mistake: :spoiled } }
 }
 
 // Returns the triangles of the face that the line completes, if there is one.
@@ -181,11 +182,7 @@ fn Reader.read_face(edit self, arguments: [u8]) -> List<Triangle> {
   prove obj_spec.face(@context(), arguments.word_list()).corners == corners
   @surface.layout = layout
   if @options.may_recut and faces.recut(corners) is some(recut) {
-    for at in recut.pieces {
-      (a, b, c) = (@face_positions[at.a], @face_positions[at.b], @face_positions[at.c])
-      @widest_turned.add_triangle(a, b, c, @line_number)
-    }
-
+    @suspects.add(recut_suspect(@face_positions, recut.pieces, @line_number))
     return facing_outward(recut.triangles, @options.scale)
   }
 
@@ -193,8 +190,20 @@ fn Reader.read_face(edit self, arguments: [u8]) -> List<Triangle> {
     fail if @options.may_recut { Mistake.cannot_recut } else { Mistake.not_convex }
   }
 
-  @widest_turned.add_fan(@face_positions, @line_number)
+  width = rounding.widest_in_fan(@face_positions)
+  @suspects.add(Suspect { line: @line_number, width, deciding_width: width })
   facing_outward(faces.fan(corners), @options.scale)
+}
+
+// A spoiled triangle in a new cut only counts if the face would be refused with its usual cut too,
+// whether as not convex or as spoiled. So a model that packs without `--concave` packs with it.
+fn recut_suspect(corners: [Position], cut: [Piece], line: Int) -> Suspect {
+  width = rounding.widest_in_cut(corners, cut)
+  if width == 0.0 or faces.is_folded(corners) {
+    return Suspect { line, width, deciding_width: width }
+  }
+
+  Suspect { line, width, deciding_width: min(width, rounding.widest_in_fan(corners)) }
 }
 
 // A mirror turns every triangle inside out, and swapping two of its corners turns it back.

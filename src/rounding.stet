@@ -2,30 +2,57 @@
 import vectors { Vec3 }
 import ./bounds { Bounds }
 import ./geometry
+import ./sweep { Piece }
 import ./vertex { Xyz }
 
 // A position as the model gives it, and as the packed file does.
 pub data Position { written: Vec3<F64>, stored: Xyz }
 
-// The widest triangle, as written, that rounding has flattened or turned. Whether that shows
-// depends on the model's size, which isn't known until the end. If any does, the widest does.
-pub type WidestTurned { width: F64, line: Int? }
+// A face in which rounding may have flattened or turned triangles.
+pub data Suspect {
+  line: Int,
 
-pub fn WidestTurned.new() -> WidestTurned { WidestTurned { width: 0.0, line: none } }
+  // The width of the widest such triangle, as written, or 0 if there's none.
+  width: F64,
 
-// Looks at the triangles that `faces.fan` cuts the face into.
-pub fn WidestTurned.add_fan(edit self, corners: [Position], line: Int) {
-  for i in 2..corners.size { @add_triangle(corners[0], corners[i - 1], corners[i], line) }
+  // The face is refused if a triangle this wide would show. It's never more than `width`.
+  deciding_width: F64,
 }
 
-pub fn WidestTurned.add_triangle(edit self, a: Position, b: Position, c: Position, line: Int) {
-  width = turned_width(a, b, c)
-  if width > @width { self = WidestTurned { width, line } }
+// What shows depends on the model's size, which isn't known until the end.
+pub type Suspects { faces: List<Suspect> }
+
+pub fn Suspects.new() -> Suspects { Suspects { faces: [] } }
+
+pub fn Suspects.add(edit self, face: Suspect) {
+  // Few are kept, since a face can't be named if one that's as wide is refused whenever it is.
+  is_outdone = @faces.last() is some(last) and last.deciding_width >= face.width
+  if face.deciding_width > 0.0 and not is_outdone { @faces.push(face) }
 }
 
-// The line of its face, unless the triangle is too thin to see in a model with these bounds.
-pub fn WidestTurned.spoiled_line(self, model: Bounds) -> Int? {
-  if is_visible(@width, model.size()) { @line } else { none }
+// Of the faces that are refused in a model with these bounds, the line of the widest.
+pub fn Suspects.spoiled_line(self, model: Bounds) -> Int? {
+  refused = @faces.filter(face => is_visible(face.deciding_width, model.size()))
+  refused.max_by(face => face.width)?.line
+}
+
+// The greatest `turned_width` among the triangles that `faces.fan` cuts the face into.
+pub fn widest_in_fan(corners: [Position]) -> F64 {
+  var widest = 0.0
+  for i in 2..corners.size {
+    widest = max(widest, turned_width(corners[0], corners[i - 1], corners[i]))
+  }
+
+  widest
+}
+
+pub fn widest_in_cut(corners: [Position], cut: [Piece]) -> F64 {
+  var widest = 0.0
+  for at in cut {
+    widest = max(widest, turned_width(corners[at.a], corners[at.b], corners[at.c]))
+  }
+
+  widest
 }
 
 pub fn is_visible(width: F64, model_size: F64) -> Bool {
