@@ -727,6 +727,24 @@ test "a wrong scale exits with 2, and a position that grows too large with 1" wi
   })
 }
 
+test "an option that's given twice exits with 2, is named, and writes nothing" with scenarios {
+  door = "v 0 0 0\nv 900 0 0\nv 900 2100 0\nv 0 2100 0\nf 1 2 3 4\n"
+  (options, name) = each(
+    ("--scale 0.001 --scale -1,1,1", "--scale"),
+    ("--scale=2 --concave --scale 2", "--scale"),
+    ("--index-bits 8 --index-bits 32", "--index-bits"),
+    ("--out other", "--out"),
+    ("-o other", "-o"),
+  )
+
+  with_tool(() => {
+    outcome = pack_with(door, options)
+    expect outcome.exit_code == 2 and outcome.stdout == ""
+    expect outcome.stderr.contains("{name} was given twice")
+    expect read_file("out") == "old" and read_file("other") is none
+  })
+}
+
 // What pack says, and the file that it leaves in place of an empty one.
 fn result_of(model: Str, options: Str) -> (CommandResult, List<u8>?) {
   write_file("out", "")
