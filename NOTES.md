@@ -79,4 +79,5 @@
 - Within a group, triangles keep the model's order. Where a group is divided, a corner that two parts
   use is stored in both.
 - Only `print`'s positions ever get 64-bit digits. Normals, texture coordinates and `bounds` never do.
+- A repeated `--concave` is the same as one. Any other option is refused even if both values are the same.
 - `bounds` and `print` refuse any file that `validate` does.

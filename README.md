@@ -19,7 +19,8 @@ the file, in which every buffer is aligned to 16 bytes.
 pipes, name /dev/stdin or /dev/stdout. [NOTES.md](NOTES.md) says which OBJ statements are read.
 
 The exit code is 1 for a bad model or packed file, whose line or byte is named. It's 2 for a wrong
-command line, or a file that can't be read or written.
+command line, such as one that gives `--out`, `--index-bits` or `--scale` twice, or for a file that can't
+be read or written.
 
 A 440 MB model of 5 million triangles packs in about 4.5 seconds and 360 MB of memory.
 
@@ -172,7 +173,8 @@ From the mesh to the file, and back:
   of two coordinates is the greater.
 - That a scaled normal keeps its length and points the way that its surface faces, and that swapping
   corners leaves a mirrored solid facing outward.
-- That `pack` uses the `--scale`, `--concave` and `--index-bits` that the command line gives.
+- That `pack` uses the `--scale`, `--concave` and `--index-bits` that the command line gives, and refuses
+  an option's second value.
 - That a scaled model is refused like one that's written with the products, and that `--scale 1` gives
   the same bytes or refusal as no `--scale`.
 - The two ends of `pack`: that the model's file reaches the reader as its lines, and that the

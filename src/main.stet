@@ -146,7 +146,7 @@ fn report(exit_code: u8, message: Str) -> u8 {
 }
 
 fn main() -> u8 {
-  command = cli.read<Command>("meshpack") catch e { return cli.report(e) }
+  command = cli.read<Command>("meshpack", reject_repeats: true) catch e { return cli.report(e) }
   run(command) catch e {
     return match e {
       Failure(:bad_input(message)) => report(1, message)

@@ -734,7 +734,7 @@ test "an option that's given twice exits with 2, is named, and writes nothing" w
     ("--scale=2 --concave --scale 2", "--scale"),
     ("--index-bits 8 --index-bits 32", "--index-bits"),
     ("--out other", "--out"),
-    ("-o other", "-o"),
+    ("-o other", "--out"),
   )
 
   with_tool(() => {
@@ -742,6 +742,12 @@ test "an option that's given twice exits with 2, is named, and writes nothing" w
     expect outcome.exit_code == 2 and outcome.stdout == ""
     expect outcome.stderr.contains("{name} was given twice")
     expect read_file("out") == "old" and read_file("other") is none
+  })
+}
+
+test "a repeated --concave is the same as one" with scenarios {
+  with_tool(() => {
+    expect pack_with(building, "--concave --concave") == CommandResult {}
   })
 }
 
