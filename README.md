@@ -54,8 +54,8 @@ triangle as stored. It's *spoiled* if both of these hold:
 
 `pack` then exits with 1, names the line of a face that has a spoiled triangle, and says to move the
 model nearer the origin. It never moves the model itself, and it reports any other mistake first. A
-model whose bounds hold the origin is never refused for this, and
-[`--concave`](#recutting-with---concave) has one exception.
+model whose bounds hold the origin is never refused for this. Nor is a recut face that would pack without
+`--concave`.
 
 `print` writes the fewest digits that give each stored number. Far from the origin, those can describe
 a spoiled triangle. If they would, it writes every position of that file with the fewest digits that
@@ -73,7 +73,7 @@ A face is also accepted if none of its triangles faces against the largest of th
 an allowance for slivers. Backward triangles don't count if none is wider than 1/500 of the face's size,
 and they add up to at most 0.1% of its area. A face gets no such allowance if it comes back to a position
 that it has left, other than by ending on its first. So a hole, whose seam does that, isn't taken for
-slivers, however small it is.
+slivers, though 64-bit arithmetic can lose one that's under about 1e-16 of the face's size.
 
 A face is accepted too if it counts as having no area, which is when both of these hold of its usual
 triangles:

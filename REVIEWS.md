@@ -1,4 +1,5 @@
 # Reviews
+The bugs below have since been fixed, and so have cases 3, 6, 7 and 8 for the owner. The other cases stay.
 
 ## 2027-01-07, at b75d9ea
 One bug was found.
