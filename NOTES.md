@@ -1,40 +1,32 @@
 # Notes
 
-## Open questions
-1. Which positions say whether a face comes back to one that it has left? The ticket doesn't say. The test
-   as stored goes by the stored ones, and the test as written by the written ones, so that rounding alone
-   can't cost a convex face its allowance for slivers. The price is that a small hole can still pass
-   for slivers, if every position on its seam is written a little differently on the way back.
-
 ## Rules that must always hold
 1. Every triangle appears exactly once, with its material and facing direction unchanged, within
-   README.md's limits. In a mirrored model, what faced outward still does. No model packs with a spoiled
-   triangle, other than in a recut face that would pack without `--concave`. No model is ever moved, other
-   than by `--scale`.
+   README.md's limits. In a mirrored model, what faced outward still does.
 2. Corners merge only when all their stored attributes match, so sharp edges and texture seams
    survive. Within a part, corners that do match are always merged.
-3. No index ever reaches beyond its own part's vertices.
-4. No part has more vertices than the chosen index width can number.
-5. Every buffer starts at an aligned offset in the file.
-6. A damaged file is reported, and never crashes the program or passes as a good one.
-7. A pack that fails leaves the old output as it was, and a pack never overwrites its own input. It can't
+3. No index ever reaches beyond its own part's vertices, and no part has more vertices than the chosen
+   index width can number.
+4. Every buffer starts at an aligned offset in the file.
+5. A damaged file is reported, and never crashes the program or passes as a good one.
+6. A pack that fails leaves the old output as it was, and a pack never overwrites its own input. It can't
    know what file is behind a pipe, so `cat a | meshpack pack /dev/stdin -o a` does replace `a`.
-8. A model whose bounds hold the origin is never refused for a spoiled triangle.
-9. A recut face's triangles cover its outline exactly once, with none facing backward and no hole or
-   notch filled.
-10. Without `--concave`, no face is recut. With it, a face that isn't recut is cut or refused just as
-    it is without.
+7. No model packs with a spoiled triangle, and none whose bounds hold the origin is refused for one. A
+   model that packs without `--concave` also packs with it, so the one exception is a spoiled triangle
+   in a recut face that would pack without the option.
+8. A face that's too concave both as written and as stored never packs with its usual cut, however far
+   from the origin it is, and however finely it's drawn. In each of those two tests:
+   - It never counts as having no area if its usual triangles' areas add up to more than 1/1,000 of its
+     size squared. If it does count as having none, it's kept.
+   - It has no allowance for slivers if it comes back to a position that it has left, other than by
+     ending on its first.
+9. Only `--concave` recuts a face, and a face that it doesn't recut is cut or refused just as it is
+   without. A recut face's triangles cover its outline exactly once, with none facing backward and no
+   hole or notch filled.
+10. Only `--scale` moves a model. The stored positions are then the model's own, multiplied by the
+    factors and rounded, and `--scale 1` gives the same bytes, or the same refusal, as no `--scale`.
 11. Printing a file that `pack` made, and packing that with the same `--index-bits`, always gives the
     same file, with or without `--concave`.
-12. A scaled model's stored positions are its own, multiplied by the factors and then rounded.
-13. `--scale 1` gives the same bytes, or the same refusal, as no `--scale`.
-14. A face never counts as having no area if its usual triangles' areas add up to more than 1/1,000 of
-    its size squared, however finely it's drawn. That's judged apart as it's written and as it's stored.
-15. A face that's too concave both as written and as stored never packs with its usual cut, however far
-    from the origin it is, and however finely it's drawn.
-16. A face that comes back to a position that it has left, other than by ending on its first, has no
-    allowance for slivers. One that counts as having no area is still kept.
-17. A model that packs without `--concave` also packs with it.
 
 ## Other rules
 - `v`, `vt`, `vn`, `f` and `usemtl` are read. `o`, `g`, `s`, `mg`, `mtllib`, `maplib` and `usemap` are

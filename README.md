@@ -84,6 +84,10 @@ These tests are put to a face twice: as it's stored, and as it's written, in 64-
 both times, it stops the pack, and its line is named. That includes a flat concave face whose cut would
 turn a triangle over, however far from the origin it is. A dent that passes for a sliver is filled in.
 
+Whether a face comes back to a position goes by the stored positions in the test as stored, and by the
+written ones in the test as written. So a small hole can still pass for slivers, if every position on its
+seam is written a little differently on the way back.
+
 A convex face that's only dented by being stored is accepted. But there's no allowance for rounding, so a
 dent that the modeling tool's own rounding left counts like any other. A small face that's far from the
 origin, or printed with few digits, can be refused for that. `--concave` recuts such a face.
