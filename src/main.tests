@@ -52,6 +52,58 @@ test "pack warns of what it leaves out" with scenarios {
   })
 }
 
+test "faces are grouped by material, and only corners that match are merged" with scenarios {
+  positions = "v 0 0 0\nv 2 0 0\nv 2 1 0\nv 0 1 -0\nv 99 99 99\nvn 0 0 1\nvn 0 1 0\n"
+  wood = "usemtl wood\nf 1//1 2//1 \\\n 3//1\n"
+  oak = "usemtl Oak #2\nf -5 -4 -2\n"
+  more_wood = "usemtl wood\nf 1//1 3//2 4//1\n"
+  with_tool(() => {
+    expect pack_text(positions + wood + oak + more_wood + "l 1 5\n")
+      == CommandResult { stderr: "meshpack: in: warning: left out 1 line or point statement\n" }
+    expect run_command("bounds out") == CommandResult { stdout: "min 0 0 0\nmax 2 1 0\n" }
+    expect run_command("print out") == CommandResult {
+      stdout: """
+        # 2 parts, 8 vertices, 3 triangles, 16-bit indices
+
+        usemtl Oak #2
+
+        o part_1
+        v 0 0 0
+        v 2 0 0
+        v 0 1 0
+        f 1 2 3
+
+        usemtl wood
+
+        o part_2
+        v 0 0 0
+        vn 0 0 1
+        v 2 0 0
+        vn 0 0 1
+        v 2 1 0
+        vn 0 0 1
+        v 2 1 0
+        vn 0 1 0
+        v 0 1 0
+        vn 0 0 1
+        f 4//1 5//2 6//3
+        f 4//1 7//4 8//5
+
+        """,
+    }
+  })
+}
+
+test "a strip of 256 corners is divided for 8-bit indices" with scenarios {
+  positions = List.filled_by(256, i => "v {i / 2} {i % 2} 0\n")
+  squares = List.filled_by(127, i => "f {2 * i + 1} {2 * i + 3} {2 * i + 4} {2 * i + 2}\n")
+  with_tool(() => {
+    expect pack_with((positions + squares).join(""), "--index-bits 8") == CommandResult {}
+    expect run_command("validate out")
+      == CommandResult { stdout: "valid: 2 parts, 258 vertices, 254 triangles, 8-bit indices\n" }
+  })
+}
+
 test "a pack that's refused leaves the files as they were" with scenarios {
   with_tool(() => {
     write_file("bad", one_face + "f 1 2\n")
@@ -714,6 +766,33 @@ test "--scale takes a factor for each axis, and works with the other options" wi
   })
 }
 
+test "a mirrored square's triangles are reversed, and keep their texture coordinates"
+    with scenarios {
+  positions = "v 0 0 0\nv 1 0 0\nv 1 2 0\nv 0 2 0\n"
+  square = positions + "vt 0 0\nvt 1 0\nvt 1 1\nvt 0 1\nf 1/1 2/2 3/3 4/4\n"
+  with_tool(() => {
+    expect pack_with(square, "--scale -1,1,1") == CommandResult {}
+    expect run_command("print out") == CommandResult {
+      stdout: """
+        # 1 part, 4 vertices, 2 triangles, 16-bit indices
+
+        o part_1
+        v 0 0 0
+        vt 0 0
+        v -1 2 0
+        vt 1 1
+        v -1 0 0
+        vt 1 0
+        v 0 2 0
+        vt 0 1
+        f 1/1 2/2 3/3
+        f 1/1 4/4 2/2
+
+        """,
+    }
+  })
+}
+
 test "a wrong scale exits with 2, and a position that grows too large with 1" with scenarios {
   with_tool(() => {
     for wrong in ["1,0,1", "2,2", "-1e10", "half"] {
@@ -834,6 +913,7 @@ test "validate counts what a good file holds, and says where a bad one is wrong"
       == CommandResult { stdout: "valid: 2 parts, 24 vertices, 12 triangles, 16-bit indices\n" }
     expect run_command("validate crate.obj")
       == failed(1, "crate.obj: byte 0: this isn't a packed mesh")
+    expect run_command("validate one.obj") == failed(1, "one.obj: byte 0: this isn't a packed mesh")
     expect run_command("validate lost") == failed(2, "lost: no such file or folder")
   })
 }
