@@ -1,6 +1,6 @@
 // Cuts a face into triangles.
 import vectors { Vec3, vec3 }
-import ./geometry
+import ./geometry { Facet, Point }
 import ./outline { Outline }
 import ./rounding { Position }
 import ./sweep { Piece }
@@ -46,8 +46,7 @@ pub fn recut(corners: [Vertex]) -> Recut? {
 
   pieces = try sweep.cut(seen)
   triangles = pieces.map(at => Triangle { a: corners[at.a], b: corners[at.b], c: corners[at.c] })
-  facets = triangles.map(each => Facet { a: point(each.a), b: point(each.b), c: point(each.c) })
-  if clear_direction(facets) is none { return none }
+  if clear_direction(triangles.map(each => each.facet())) is none { return none }
 
   // A side is lost if seams leave a point out of order, and the corners there differ.
   if not keeps_sides(triangles, corners) { return none }
@@ -78,17 +77,17 @@ fn surely_fans_forward(corners: [Vertex]) -> Bool {
   a = point(corners[0])
   var direction = vec3(0.0, 0.0, 0.0), scale = 0.0
   for i in 2..corners.size {
-    (b, c) = (point(corners[i - 1]), point(corners[i]))
-    direction += geometry.normal(a, b, c)
-    scale += geometry.normal_scale(a, b, c)
+    facet = Facet { a, b: point(corners[i - 1]), c: point(corners[i]) }
+    direction += facet.normal()
+    scale += facet.normal_scale()
   }
 
   // The sum rounds once for each triangle, and the two normals and their product 11 times more.
   doubt = F64(corners.size + 11) * F64.epsilon() * scale
   for i in 2..corners.size {
-    (b, c) = (point(corners[i - 1]), point(corners[i]))
-    is_sure = geometry.normal(a, b, c).dot(direction) >= doubt * geometry.normal_scale(a, b, c)
-    if not (is_sure or geometry.is_surely_a_line(a, b, c)) { return false }
+    facet = Facet { a, b: point(corners[i - 1]), c: point(corners[i]) }
+    is_sure = facet.normal().dot(direction) >= doubt * facet.normal_scale()
+    if not (is_sure or facet.is_surely_a_line()) { return false }
   }
 
   true
@@ -150,10 +149,7 @@ pub fn is_folded(corners: [Position]) -> Bool {
     and turns_over(fan_facets(corners, each => each.written))
 }
 
-// Where a triangle's corners are, either as they're stored or as they're written.
-data Facet { a: Vec3<F64>, b: Vec3<F64>, c: Vec3<F64> }
-
-fn fan_facets<T>(corners: [T], place: fn(T) -> Vec3<F64>) -> List<Facet> {
+fn fan_facets<T>(corners: [T], place: fn(T) -> Point) -> List<Facet> {
   List.filled_by(corners.size - 2, i => Facet {
     a: place(corners[0]),
     b: place(corners[i + 1]),
@@ -165,8 +161,8 @@ fn fan_facets<T>(corners: [T], place: fn(T) -> Vec3<F64>) -> List<Facet> {
 // A bent face has no one plane, so it's enough that its triangles agree with the largest of them,
 // or with the face's direction. Each of those accepts some faces that the other doesn't.
 fn turns_over(triangles: [Facet]) -> Bool {
-  largest = triangles.max_by(each => normal_of(each).length_squared()) else panic("it isn't empty")
-  front = normal_of(largest).normalize() else return false  // With no area, nothing can turn over.
+  largest = triangles.max_by(each => each.normal().length_squared()) else panic("it isn't empty")
+  front = largest.normal().normalize() else return false  // With no area, nothing can turn over.
   if not faces_against(triangles, front) or has_no_area(triangles) { return false }
 
   direction = clear_direction(triangles) else return true
@@ -175,15 +171,15 @@ fn turns_over(triangles: [Facet]) -> Bool {
 
 fn has_no_area(triangles: [Facet]) -> Bool {
   size = size_of(triangles)
-  triangles.all(each => width_of(each) <= size / no_width_divisor)
-    and triangles.sum(each => normal_of(each).length()) / 2.0 <= size * size / no_area_divisor
+  triangles.all(each => each.width() <= size / no_width_divisor)
+    and triangles.sum(each => each.normal().length()) / 2.0 <= size * size / no_area_divisor
 }
 
 // The direction of the sum of the triangles' normals, or none if they mostly cancel out.
 fn clear_direction(triangles: [Facet]) -> Vec3<F64>? {
   var sum = vec3(0.0, 0.0, 0.0), total_length = 0.0
   for each in triangles {
-    normal = normal_of(each)
+    normal = each.normal()
     sum += normal
     total_length += normal.length()
   }
@@ -195,13 +191,13 @@ fn clear_direction(triangles: [Facet]) -> Vec3<F64>? {
 fn faces_against(triangles: [Facet], front: Vec3<F64>) -> Bool {
   var area = 0.0, backward_area = 0.0, backward_width = 0.0
   for each in triangles {
-    facing = normal_of(each).dot(front)
+    facing = each.normal().dot(front)
     area += facing.abs()
 
     // An inexact `front` can tip a triangle that's at right angles to it a hair backward.
-    if facing < 0.0 and -facing > 1e-12 * normal_of(each).length() {
+    if facing < 0.0 and -facing > 1e-12 * each.normal().length() {
       backward_area -= facing
-      backward_width = max(backward_width, width_of(each))
+      backward_width = max(backward_width, each.width())
     }
   }
 
@@ -239,8 +235,4 @@ fn size_of(triangles: [Facet]) -> F64 {
   (high - low).max_abs_component()
 }
 
-fn width_of(triangle: Facet) -> F64 { geometry.width(triangle.a, triangle.b, triangle.c) }
-
-fn normal_of(triangle: Facet) -> Vec3<F64> { geometry.normal(triangle.a, triangle.b, triangle.c) }
-
-fn point(corner: Vertex) -> Vec3<F64> { corner.position.point() }
+fn point(corner: Vertex) -> Point { corner.position.point() }

@@ -1,23 +1,29 @@
-// Measures a triangle, given its corners.
+// Measures triangles, in 64-bit floats.
 import vectors { Vec3 }
 
+pub type Point = Vec3<F64>
+
+// Where a triangle's corners are.
+pub data Facet { a: Point, b: Point, c: Point }
+
 // Its length is twice the triangle's area.
-pub fn normal(a: Vec3<F64>, b: Vec3<F64>, c: Vec3<F64>) -> Vec3<F64> { (b - a).cross(c - a) }
+pub fn Facet.normal(self) -> Vec3<F64> { (@b - @a).cross(@c - @a) }
 
 // Twice the triangle's area over its longest side, or 0 if it's a single point.
-pub fn width(a: Vec3<F64>, b: Vec3<F64>, c: Vec3<F64>) -> F64 {
-  longest = max((b - a).length(), max((c - b).length(), (a - c).length()))
-  if longest == 0.0 { 0.0 } else { normal(a, b, c).length() / longest }
+pub fn Facet.width(self) -> F64 {
+  longest = max((@b - @a).length(), max((@c - @b).length(), (@a - @c).length()))
+  if longest == 0.0 { 0.0 } else { @normal().length() / longest }
 }
 
 // The sizes of the six products in `normal`, added up. Its error is a few epsilons of this.
-pub fn normal_scale(a: Vec3<F64>, b: Vec3<F64>, c: Vec3<F64>) -> F64 {
-  (u, v) = ((b - a).abs(), (c - a).abs())
+pub fn Facet.normal_scale(self) -> F64 {
+  (u, v) = ((@b - @a).abs(), (@c - @a).abs())
   u.x * (v.y + v.z) + u.y * (v.z + v.x) + u.z * (v.x + v.y)
 }
 
 // Whether stored positions are exactly in a line. It says no if it can't subtract them exactly.
-pub fn is_surely_a_line(a: Vec3<F64>, b: Vec3<F64>, c: Vec3<F64>) -> Bool {
+pub fn Facet.is_surely_a_line(self) -> Bool {
+  Facet { a, b, c } = self
   (u, v) = (b - a, c - a)
   is_exact = a + u == b and b - u == a and a + v == c and c - v == a
   is_exact

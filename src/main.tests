@@ -4,7 +4,6 @@ import server/scenarios {
   CommandResult, check_all_or_nothing, read_file, read_file_bytes, run_command, write_file,
 }
 import ./faces { recut }
-import ./geometry
 import ./samples { numbered, packed, triangle, triangles_of, with_one_layout, xyz }
 import ./shapes { Placed, Spot, span, with_halved_sides }
 import ./sweep { Piece }
@@ -634,8 +633,8 @@ test "a square that packs without --concave packs with it, and no triangle is ba
       == CommandResult { stdout: "valid: 1 part, 6 vertices, 4 triangles, 16-bit indices\n" }
 
     file = read_file_bytes("out") else panic("it was just written")
-    for Triangle { a, b, c } in triangles_of(decoder.decode(file).groups[0].parts[0]) {
-      expect geometry.normal(a.position.point(), b.position.point(), c.position.point()).z > 0.0
+    for each in triangles_of(decoder.decode(file).groups[0].parts[0]) {
+      expect each.facet().normal().z > 0.0
     }
 
     expect pack_text(run_command("print out").stdout) == CommandResult {}

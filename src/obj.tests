@@ -1,5 +1,4 @@
 import random
-import ./geometry
 import ./samples { numbered, triangle, uv, xyz }
 import ./shapes { Placed, anywhere, restarted, with_divided_sides }
 
@@ -183,10 +182,7 @@ fn expect_refused_just_if_too_concave(face: Placed, plane: Int) {
     return
   }
 
-  normals = recut.map(((_, Triangle { a, b, c })) => {
-    geometry.normal(a.position.point(), b.position.point(), c.position.point())
-  })
-
+  normals = recut.map(((_, each)) => each.facet().normal())
   front = normals.max_by(normal => normal.length()) else panic("it has triangles")
   expect normals.all(normal => normal.dot(front) >= 0.0)
 }
@@ -317,9 +313,9 @@ test "whatever the factors' signs, a solid's triangles face outward, as their no
   with_normal = spire + "\nvn 0 0 -1\nf 2//1 4//1 3//1"
   found = read_all(with_normal, Options { ..scaled_by(factors), may_recut: true })
   expect found.size == 7
-  for (_, Triangle { a, b, c }) in found {
-    front = geometry.normal(a.position.point(), b.position.point(), c.position.point())
-    expect front.dot(a.position.point()) > 0.0
-    if a.normal is some(normal) { expect front.dot(normal.point()) > 0.0 }
+  for (_, each) in found {
+    front = each.facet().normal()
+    expect front.dot(each.a.position.point()) > 0.0
+    if each.a.normal is some(normal) { expect front.dot(normal.point()) > 0.0 }
   }
 }

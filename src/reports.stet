@@ -4,7 +4,7 @@ import ./bounds { Bounds }
 import ./mesh { Mesh }
 import ./parts { Part }
 import ./rounding { Position }
-import ./vertex { Coordinate, Layout, Xyz }
+import ./vertex { Coordinate, Layout, Triangle, Xyz }
 
 pub fn summary(mesh: Mesh) -> Text {
   parts = mesh.groups.sum(group => group.parts.size)
@@ -59,7 +59,7 @@ fn widest_turned(part: Part) -> F64 {
   // Writing the numbers out and reading them back is slow, and few parts need it.
   is_at_risk = part.indices.any(each => {
     (a, b, c) = (part.vertices[each.a], part.vertices[each.b], part.vertices[each.c])
-    rounding.could_be_spoiled(a.position.point(), b.position.point(), c.position.point())
+    rounding.could_be_spoiled(Triangle { a, b, c }.facet())
   })
 
   if not is_at_risk { return 0.0 }

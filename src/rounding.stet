@@ -1,12 +1,11 @@
 // Finds a triangle that's spoiled by rounding its corners to 32-bit floats.
-import vectors { Vec3 }
 import ./bounds { Bounds }
-import ./geometry
+import ./geometry { Facet, Point }
 import ./sweep { Piece }
 import ./vertex { Xyz }
 
 // A position as the model gives it, and as the packed file does.
-pub data Position { written: Vec3<F64>, stored: Xyz }
+pub data Position { written: Point, stored: Xyz }
 
 // A face in which rounding may have flattened or turned triangles.
 pub data Suspect {
@@ -61,15 +60,17 @@ pub fn is_visible(width: F64, model_size: F64) -> Bool {
 
 // The triangle's width as written if rounding flattens or turns it, and otherwise 0.
 pub fn turned_width(a: Position, b: Position, c: Position) -> F64 {
-  if keeps_direction(a, b, c) { 0.0 } else { geometry.width(a.written, b.written, c.written) }
+  written = Facet { a: a.written, b: b.written, c: c.written }
+  stored = Facet { a: a.stored.point(), b: b.stored.point(), c: c.stored.point() }
+  if keeps_direction(written, stored) { 0.0 } else { written.width() }
 }
 
 // Whether a stored triangle is thin enough to have come from a spoiled one. Rounding moves a corner
 // by less than an epsilon of the largest coordinate, which can't turn a triangle that's 8 times as
 // wide by 45°. Subnormal numbers can move by more, but only enough to turn what's too thin to see.
-pub fn could_be_spoiled(a: Vec3<F64>, b: Vec3<F64>, c: Vec3<F64>) -> Bool {
-  largest = a.abs().max(b.abs()).max(c.abs()).max_abs_component()
-  geometry.width(a, b, c) <= 8.0 * F64(F32.epsilon()) * largest
+pub fn could_be_spoiled(stored: Facet) -> Bool {
+  largest = stored.a.abs().max(stored.b.abs()).max(stored.c.abs()).max_abs_component()
+  stored.width() <= 8.0 * F64(F32.epsilon()) * largest
 }
 
 // A hair under the cosine of 45°, so that rounded square roots can't refuse a turn that's just on
@@ -77,8 +78,7 @@ pub fn could_be_spoiled(a: Vec3<F64>, b: Vec3<F64>, c: Vec3<F64>) -> Bool {
 const least_cosine = F64(0.5).sqrt() - 1e-14
 
 // Whether rounding turns the triangle by at most 45°. One with no area has no direction to keep.
-fn keeps_direction(a: Position, b: Position, c: Position) -> Bool {
-  written = geometry.normal(a.written, b.written, c.written)
-  stored = geometry.normal(a.stored.point(), b.stored.point(), c.stored.point())
-  written.dot(stored) > least_cosine * written.length() * stored.length()
+fn keeps_direction(written: Facet, stored: Facet) -> Bool {
+  (before, after) = (written.normal(), stored.normal())
+  before.dot(after) > least_cosine * before.length() * after.length()
 }

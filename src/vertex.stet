@@ -1,5 +1,6 @@
 // What a renderer needs to know about one corner of a face.
-import vectors { Vec3, vec3 }
+import vectors { vec3 }
+import ./geometry { Facet, Point }
 
 // A finite 32-bit float. It's kept as bits, so that vertices can be compared exactly and hashed.
 // There's only one zero, so two coordinates have the same bits exactly when they're the same
@@ -34,7 +35,7 @@ pub data Xyz { x: Coordinate, y: Coordinate, z: Coordinate }
 pub data Uv { u: Coordinate, v: Coordinate }
 pub data Vertex { position: Xyz, normal: Xyz? = none, uv: Uv? = none }
 
-pub fn Xyz.point(self) -> Vec3<F64> { vec3(@x.value(), @y.value(), @z.value()).to_f64() }
+pub fn Xyz.point(self) -> Point { vec3(@x.value(), @y.value(), @z.value()).to_f64() }
 
 // Which attributes a vertex has, besides its position.
 pub data Layout { has_normal: Bool, has_uv: Bool }
@@ -47,6 +48,10 @@ pub fn Vertex.layout(self) -> Layout {
 
 // The order of the corners gives the direction that the triangle faces.
 pub data Triangle { a: Vertex, b: Vertex, c: Vertex }
+
+pub fn Triangle.facet(self) -> Facet {
+  Facet { a: @a.position.point(), b: @b.position.point(), c: @c.position.point() }
+}
 
 pub fn Triangle.has_layout(self, layout: Layout) -> Bool {
   @a.layout() == layout and @b.layout() == layout and @c.layout() == layout
