@@ -1,66 +1,43 @@
 // Cuts a face into triangles.
 import vectors { Vec3, vec3 }
+import ./cuts { Cut, Fan, Piece, has_edge, looked_up }
 import ./geometry { Facet, Point }
 import ./outline { Outline }
 import ./rounding { Position }
-import ./sweep { Piece }
+import ./sweep
 import ./vertex { Triangle, Vertex }
-
-spec fn has_edge(triangle: Triangle, from: Vertex, to: Vertex) -> Bool {
-  Triangle { a, b, c } = triangle
-  (from == a and to == b) or (from == b and to == c) or (from == c and to == a)
-}
-
-// Cuts from the first corner to each of the others.
-pub fn fan(corners: [Vertex]) -> List<Triangle> {
-  require corners.size >= 3
-  claim result.size == corners.size - 2
-  claim every i, each in result {
-    each == Triangle { a: corners[0], b: corners[i + 1], c: corners[i + 2] }
-  }
-
-  // No side of the face is lost or reversed, so the triangles wind the way that the face does.
-  claim every i in 1..corners.size { has_edge(result[max(i - 2, 0)], corners[i - 1], corners[i]) }
-  claim has_edge(result[result.size - 1], corners[corners.size - 1], corners[0])
-
-  List.filled_by(corners.size - 2, i => Triangle {
-    a: corners[0],
-    b: corners[i + 1],
-    c: corners[i + 2],
-  })
-}
-
-// A face's new triangles, and where the corners of each are in the face.
-pub data Recut { triangles: List<Triangle>, pieces: List<Piece> }
 
 // Cuts a face along its outline, if its fan has a backward triangle. Returns none if it has none,
 // or if the face has no area, crosses itself or is too bent.
-pub fn recut(corners: [Vertex]) -> Recut? {
+pub fn recut(corners: [Vertex]) -> List<Piece>? {
   require corners.size >= 3
-  claim if result is some(found) { is_cut_of(found.triangles, corners) }
+  claim if result is some(pieces) { is_cut_of(pieces, corners) }
 
-  if surely_fans_forward(corners) or has_no_area(fan_facets(corners, point)) { return none }
+  if corners.size == 3 { return none }
+
+  points = corners.map(each => each.position.point())
+  if surely_fans_forward(points) or has_no_area(points) { return none }
 
   seen = try Outline.of(corners.map(each => each.position))
   if not fans_backward(seen) { return none }
 
   pieces = try sweep.cut(seen)
-  triangles = pieces.map(at => Triangle { a: corners[at.a], b: corners[at.b], c: corners[at.c] })
+  triangles = pieces.map(each => each.triangle(corners))
   if clear_direction(triangles.map(each => each.facet())) is none { return none }
 
   // A side is lost if seams leave a point out of order, and the corners there differ.
   if not keeps_sides(triangles, corners) { return none }
 
-  Recut { triangles, pieces }
+  pieces
 }
 
 // There are n - 2 triangles, made of the face's own corners, and no side is lost or reversed.
-spec fn is_cut_of(triangles: [Triangle], corners: [Vertex]) -> Bool {
-  triangles.size == corners.size - 2
-    and (every each in triangles {
-      corners.has(each.a) and corners.has(each.b) and corners.has(each.c)
+spec fn is_cut_of(pieces: [Piece], corners: [Vertex]) -> Bool {
+  pieces.size == corners.size - 2
+    and (every each in pieces {
+      0 <= each.a < corners.size and 0 <= each.b < corners.size and 0 <= each.c < corners.size
     })
-    and has_every_side(triangles, corners)
+    and has_every_side(looked_up(pieces, corners), corners)
 }
 
 spec fn has_every_side(triangles: [Triangle], corners: [Vertex]) -> Bool {
@@ -71,31 +48,25 @@ spec fn has_every_side(triangles: [Triangle], corners: [Vertex]) -> Bool {
 
 // A quick test in floats, which spares convex faces the cost of an exact outline. It says no
 // whenever rounding leaves any doubt.
-fn surely_fans_forward(corners: [Vertex]) -> Bool {
-  if corners.size == 3 { return true }
-
-  a = point(corners[0])
+fn surely_fans_forward(points: [Point]) -> Bool {
   var direction = vec3(0.0, 0.0, 0.0), scale = 0.0
-  for i in 2..corners.size {
-    facet = Facet { a, b: point(corners[i - 1]), c: point(corners[i]) }
-    direction += facet.normal()
-    scale += facet.normal_scale()
+  for each in Fan.of(points) {
+    direction += each.normal()
+    scale += each.normal_scale()
   }
 
   // The sum rounds once for each triangle, and the two normals and their product 11 times more.
-  doubt = F64(corners.size + 11) * F64.epsilon() * scale
-  for i in 2..corners.size {
-    facet = Facet { a, b: point(corners[i - 1]), c: point(corners[i]) }
-    is_sure = facet.normal().dot(direction) >= doubt * facet.normal_scale()
-    if not (is_sure or facet.is_surely_a_line()) { return false }
-  }
-
-  true
+  doubt = F64(points.size + 11) * F64.epsilon() * scale
+  Fan.of(points).all(each => {
+    each.normal().dot(direction) >= doubt * each.normal_scale() or each.is_surely_a_line()
+  })
 }
 
 fn fans_backward(seen: Outline) -> Bool {
-  for i in 2..seen.size() {
-    if seen.turn(0, i - 1, i) < 0 { return true }
+  fan = Cut.fan(seen.size())
+  for i in 0..fan.size() {
+    Piece { a, b, c } = fan.piece(i)
+    if seen.turn(a, b, c) < 0 { return true }
   }
 
   false
@@ -145,34 +116,42 @@ pub fn is_folded(corners: [Position]) -> Bool {
   require corners.size >= 3
 
   corners.size > 3
-    and turns_over(fan_facets(corners, each => each.stored.point()))
-    and turns_over(fan_facets(corners, each => each.written))
-}
-
-fn fan_facets<T>(corners: [T], place: fn(T) -> Point) -> List<Facet> {
-  List.filled_by(corners.size - 2, i => Facet {
-    a: place(corners[0]),
-    b: place(corners[i + 1]),
-    c: place(corners[i + 2]),
-  })
+    and turns_over(corners.map(each => each.stored.point()))
+    and turns_over(corners.map(each => each.written))
 }
 
 // Whether a fan has a triangle that's turned over. That never happens to a flat, convex face.
 // A bent face has no one plane, so it's enough that its triangles agree with the largest of them,
 // or with the face's direction. Each of those accepts some faces that the other doesn't.
-fn turns_over(triangles: [Facet]) -> Bool {
-  largest = triangles.max_by(each => each.normal().length_squared()) else panic("it isn't empty")
-  front = largest.normal().normalize() else return false  // With no area, nothing can turn over.
-  if not faces_against(triangles, front) or has_no_area(triangles) { return false }
+fn turns_over(points: [Point]) -> Bool {
+  // With no area, nothing can turn over.
+  front = largest_normal(points).normalize() else return false
+  if not faces_against(points, front) or has_no_area(points) { return false }
 
-  direction = clear_direction(triangles) else return true
-  faces_against(triangles, direction)
+  direction = clear_direction(Fan.of(points).list()) else return true
+  faces_against(points, direction)
 }
 
-fn has_no_area(triangles: [Facet]) -> Bool {
-  size = size_of(triangles)
-  triangles.all(each => each.width() <= size / no_width_divisor)
-    and triangles.sum(each => each.normal().length()) / 2.0 <= size * size / no_area_divisor
+// If two triangles are the largest, the earlier one counts.
+fn largest_normal(points: [Point]) -> Vec3<F64> {
+  var largest = vec3(0.0, 0.0, 0.0)
+  for each in Fan.of(points) {
+    normal = each.normal()
+    if normal.length_squared() > largest.length_squared() { largest = normal }
+  }
+
+  largest
+}
+
+fn has_no_area(points: [Point]) -> Bool {
+  size = size_of(points)
+  var doubled_area = 0.0
+  for each in Fan.of(points) {
+    if each.width() > size / no_width_divisor { return false }
+    doubled_area += each.normal().length()
+  }
+
+  doubled_area / 2.0 <= size * size / no_area_divisor
 }
 
 // The direction of the sum of the triangles' normals, or none if they mostly cancel out.
@@ -188,9 +167,9 @@ fn clear_direction(triangles: [Facet]) -> Vec3<F64>? {
 }
 
 // Whether the triangles face against a unit vector by more than slivers explain.
-fn faces_against(triangles: [Facet], front: Vec3<F64>) -> Bool {
+fn faces_against(points: [Point], front: Vec3<F64>) -> Bool {
   var area = 0.0, backward_area = 0.0, backward_width = 0.0
-  for each in triangles {
+  for each in Fan.of(points) {
     facing = each.normal().dot(front)
     area += facing.abs()
 
@@ -205,16 +184,15 @@ fn faces_against(triangles: [Facet], front: Vec3<F64>) -> Bool {
 
   // A small hole's backward triangles are as thin as slivers, so only its seam gives it away.
   backward_area > sliver_share * area
-    or backward_width > size_of(triangles) / sliver_divisor
-    or comes_back(triangles)
+    or backward_width > size_of(points) / sliver_divisor
+    or comes_back(points)
 }
 
-// Whether a fan's face comes back to a position that it has left, other than by ending on its
-// first.
-fn comes_back(triangles: [Facet]) -> Bool {
-  var stops = [triangles[0].a, triangles[0].b] + triangles.map(each => each.c)
+// Whether a face comes back to a position that it has left, other than by ending on its first.
+fn comes_back(points: [Point]) -> Bool {
+  var stops = copy points
   stops.dedup()
-  if stops.last() == triangles[0].a { _ = stops.pop() }
+  if stops.last() == points[0] { _ = stops.pop() }
 
   count = stops.size
   stops.sort_with((a, b) => (a.x, a.y, a.z) < (b.x, b.y, b.z))
@@ -223,16 +201,12 @@ fn comes_back(triangles: [Facet]) -> Bool {
 }
 
 // The longest side of the face's bounds.
-fn size_of(triangles: [Facet]) -> F64 {
-  var low = triangles[0].a, high = low
-  for each in triangles {
-    for corner in [each.a, each.b, each.c] {
-      low = low.min(corner)
-      high = high.max(corner)
-    }
+fn size_of(points: [Point]) -> F64 {
+  var low = points[0], high = low
+  for each in points {
+    low = low.min(each)
+    high = high.max(each)
   }
 
   (high - low).max_abs_component()
 }
-
-fn point(corner: Vertex) -> Point { corner.position.point() }

@@ -1,15 +1,9 @@
 import math { tau }
 import random
-import ./samples { numbered, triangle, uv, xyz }
+import ./samples { uv, xyz }
 import ./shapes {
   Spot, count_flat, exact_fan, expect_exact_cut, restarted, returns_to_a_spot, touches_itself,
   with_holes,
-}
-
-test "a face is cut from its first corner" {
-  expect fan([numbered(1), numbered(2), numbered(3)]) == [triangle(1, 2, 3)]
-  expect fan(List.filled_by(5, i => numbered(i)))
-    == [triangle(0, 1, 2), triangle(0, 2, 3), triangle(0, 3, 4)]
 }
 
 fn corners_at(points: [Vec3<F64>]) -> List<Vertex> {
@@ -416,8 +410,8 @@ test "a face with holes is covered exactly once, in any plane and at any scale" 
   })))
 
   usual = List.filled_by(shape.size - 2, i => Piece { a: 0, b: i + 1, c: i + 2 })
-  expect_exact_cut(shape, found?.pieces else usual)
-  if found is some(new) { expect count_flat(shape, new.pieces) == 0 }
+  expect_exact_cut(shape, found else usual)
+  if found is some(new) { expect count_flat(shape, new) == 0 }
 }
 
 test "a notch is recut however small it is, and however far from the origin" {
@@ -479,6 +473,10 @@ test "corners that share a position may differ, unless their seams are out of or
   expect (recut(marked) is not none) == is_in_order
 }
 
+fn passes_quick_test(corners: [Vertex]) -> Bool {
+  surely_fans_forward(corners.map(each => each.position.point()))
+}
+
 test "the quick test never passes a backward triangle, among numbers of very different sizes" (
   seed: u32,
 ) {
@@ -491,7 +489,7 @@ test "the quick test never passes a backward triangle, among numbers of very dif
     }))
 
     seen = Outline.of(corners.map(each => each.position)) else continue
-    expect not (surely_fans_forward(corners) and fans_backward(seen))
+    expect not (passes_quick_test(corners) and fans_backward(seen))
   }
 }
 
@@ -500,7 +498,5 @@ test "the quick test passes a convex face with repeats and with corners in a lin
 ) {
   diamond = [(0, 0), (1, 1), (3, 3), (3, 3), (1, 5), (0, 6), (-3, 3), (-1, 1)]
   shape = restarted(diamond, first: each(0..8), step: 1)
-  expect surely_fans_forward(
-    corners_at(bent(shape.map(((x, y)) => (x, y, x * tilt.0 + y * tilt.1))))
-  )
+  expect passes_quick_test(corners_at(bent(shape.map(((x, y)) => (x, y, x * tilt.0 + y * tilt.1)))))
 }

@@ -3,10 +3,10 @@ import random
 import server/scenarios {
   CommandResult, check_all_or_nothing, read_file, read_file_bytes, run_command, write_file,
 }
+import ./cuts { Piece }
 import ./faces { recut }
 import ./samples { numbered, packed, triangle, triangles_of, with_one_layout, xyz }
 import ./shapes { Placed, Spot, span, with_halved_sides }
-import ./sweep { Piece }
 import ./vertex { Triangle, Vertex }
 
 const crate: [u8] = embed "../examples/crate.obj"
@@ -644,7 +644,7 @@ test "a square that packs without --concave packs with it, and no triangle is ba
 
 fn new_cut(face: Placed) -> List<Piece>? {
   corners = face.stored.map(((x, y)) => Vertex { position: xyz(0.0, F32(x) / 8.0, F32(y) / 8.0) })
-  recut(corners)?.pieces
+  recut(corners)
 }
 
 // The square of the width of a cut's widest spoiled triangle, or none if it has none.

@@ -1,12 +1,12 @@
 // Reads a Wavefront OBJ model a line at a time, and passes on the triangles of each face.
 import vectors { Vec3, vec3 }
 import ./bounds { Bounds }
+import ./cuts { Cut }
 import ./faces
 import ./mesh { MaterialName, Surface }
 import ./obj_spec { Context, Step }
 import ./rounding { Position, Suspect, Suspects }
 import ./scaling { Scale, unscaled }
-import ./sweep { Piece }
 import ./vertex { Coordinate, Layout, Triangle, Uv, Vertex, Xyz }
 
 pub table Mistake   | message: LogLine {
@@ -181,29 +181,32 @@ fn Reader.read_face(edit self, arguments: [u8]) -> List<Triangle> {
 
   prove obj_spec.face(@context(), arguments.word_list()).corners == corners
   @surface.layout = layout
-  if @options.may_recut and faces.recut(corners) is some(recut) {
-    @suspects.add(recut_suspect(@face_positions, recut.pieces, @line_number))
-    return facing_outward(recut.triangles, @options.scale)
+  if @options.may_recut and faces.recut(corners) is some(pieces) {
+    cut = Cut.recut(pieces)
+    @suspects.add(recut_suspect(@face_positions, cut, @line_number))
+    return facing_outward(cut.triangles(corners), @options.scale)
   }
 
   if faces.is_folded(@face_positions) {
     fail if @options.may_recut { Mistake.cannot_recut } else { Mistake.not_convex }
   }
 
-  width = rounding.widest_in_fan(@face_positions)
+  fan = Cut.fan(corners.size)
+  width = rounding.widest_in_cut(@face_positions, fan)
   @suspects.add(Suspect { line: @line_number, width, deciding_width: width })
-  facing_outward(faces.fan(corners), @options.scale)
+  facing_outward(fan.triangles(corners), @options.scale)
 }
 
 // A spoiled triangle in a new cut only counts if the face would be refused with its usual cut too,
 // whether as not convex or as spoiled. So a model that packs without `--concave` packs with it.
-fn recut_suspect(corners: [Position], cut: [Piece], line: Int) -> Suspect {
+fn recut_suspect(corners: [Position], cut: Cut, line: Int) -> Suspect {
   width = rounding.widest_in_cut(corners, cut)
   if width == 0.0 or faces.is_folded(corners) {
     return Suspect { line, width, deciding_width: width }
   }
 
-  Suspect { line, width, deciding_width: min(width, rounding.widest_in_fan(corners)) }
+  usual_width = rounding.widest_in_cut(corners, :fan(corners.size))
+  Suspect { line, width, deciding_width: min(width, usual_width) }
 }
 
 // A mirror turns every triangle inside out, and swapping two of its corners turns it back.

@@ -174,8 +174,8 @@ pub spec fn wound(triangles: [Triangle], scale: Scale) -> [Triangle] {
 spec fn Face.cut(self) -> [Triangle] {
   if @options.may_recut
       and 3 <= @corners.size <= Size.max_items()
-      and faces.recut(@corners) is some(recut) {
-    return recut.triangles
+      and faces.recut(@corners) is some(pieces) {
+    return pieces.map(at => Triangle { a: @corners[at.a], b: @corners[at.b], c: @corners[at.c] })
   }
 
   range_list(2, max(@corners.size, 2))

@@ -1,7 +1,7 @@
 // Finds a triangle that's spoiled by rounding its corners to 32-bit floats.
 import ./bounds { Bounds }
+import ./cuts { Cut }
 import ./geometry { Facet, Point }
-import ./sweep { Piece }
 import ./vertex { Xyz }
 
 // A position as the model gives it, and as the packed file does.
@@ -35,19 +35,11 @@ pub fn Suspects.spoiled_line(self, model: Bounds) -> Int? {
   refused.max_by(face => face.width)?.line
 }
 
-// The greatest `turned_width` among the triangles that `faces.fan` cuts the face into.
-pub fn widest_in_fan(corners: [Position]) -> F64 {
+// The greatest `turned_width` among the cut's triangles.
+pub fn widest_in_cut(corners: [Position], cut: Cut) -> F64 {
   var widest = 0.0
-  for i in 2..corners.size {
-    widest = max(widest, turned_width(corners[0], corners[i - 1], corners[i]))
-  }
-
-  widest
-}
-
-pub fn widest_in_cut(corners: [Position], cut: [Piece]) -> F64 {
-  var widest = 0.0
-  for at in cut {
+  for i in 0..cut.size() {
+    at = cut.piece(i)
     widest = max(widest, turned_width(corners[at.a], corners[at.b], corners[at.c]))
   }
 

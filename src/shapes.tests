@@ -1,6 +1,6 @@
 // Flat outlines on a grid, and a slow, plain judge of them and of their cuts.
 import random
-import ./sweep { Piece }
+import ./cuts { Piece }
 
 pub type Spot = (Int, Int)
 

@@ -1,10 +1,8 @@
 // Cuts an outline into triangles. A line sweeps over it from left to right, and stops at each
 // corner to cut off what it can of the part behind it. Unlike a search for ears, that takes about n
 // log n comparisons whatever the shape.
+import ./cuts { Piece }
 import ./outline { Outline }
-
-// A triangle, as the places of its corners in the face.
-pub data Piece { a: Int, b: Int, c: Int }
 
 // Returns none if the outline crosses itself, or touches itself other than at repeats, along seams
 // and at shared corners. Where seams leave a point out of order, a side that arrives there is given
