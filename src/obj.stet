@@ -1,13 +1,14 @@
 // Reads a Wavefront OBJ model a line at a time, and passes on the triangles of each face.
 import vectors { Vec3, vec3 }
 import ./bounds { Bounds }
+import ./convexity
 import ./cuts { Cut }
 import ./faces
 import ./mesh { MaterialName, Surface }
 import ./obj_spec { Context, Step }
-import ./rounding { Position, Suspect, Suspects }
+import ./rounding { Suspect, Suspects }
 import ./scaling { Scale, unscaled }
-import ./vertex { Coordinate, Layout, Triangle, Uv, Vertex, Xyz }
+import ./vertex { Coordinate, Layout, Position, Triangle, Uv, Vertex, Xyz }
 
 pub table Mistake   | message: LogLine {
   unknown_statement | "this statement isn't supported"
@@ -187,7 +188,7 @@ fn Reader.read_face(edit self, arguments: [u8]) -> List<Triangle> {
     return facing_outward(cut.triangles(corners), @options.scale)
   }
 
-  if faces.is_folded(@face_positions) {
+  if convexity.refuses(@face_positions) {
     fail if @options.may_recut { Mistake.cannot_recut } else { Mistake.not_convex }
   }
 
@@ -201,7 +202,7 @@ fn Reader.read_face(edit self, arguments: [u8]) -> List<Triangle> {
 // whether as not convex or as spoiled. So a model that packs without `--concave` packs with it.
 fn recut_suspect(corners: [Position], cut: Cut, line: Int) -> Suspect {
   width = rounding.widest_in_cut(corners, cut)
-  if width == 0.0 or faces.is_folded(corners) {
+  if width == 0.0 or convexity.refuses(corners) {
     return Suspect { line, width, deciding_width: width }
   }
 

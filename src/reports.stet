@@ -3,8 +3,8 @@ import vectors { vec3 }
 import ./bounds { Bounds }
 import ./mesh { Mesh }
 import ./parts { Part }
-import ./rounding { Position }
-import ./vertex { Coordinate, Layout, Triangle, Xyz }
+import ./rounding
+import ./vertex { Coordinate, Layout, Position, Triangle, Xyz }
 
 pub fn summary(mesh: Mesh) -> Text {
   parts = mesh.groups.sum(group => group.parts.size)

@@ -1,11 +1,8 @@
 // Finds a triangle that's spoiled by rounding its corners to 32-bit floats.
 import ./bounds { Bounds }
 import ./cuts { Cut }
-import ./geometry { Facet, Point }
-import ./vertex { Xyz }
-
-// A position as the model gives it, and as the packed file does.
-pub data Position { written: Point, stored: Xyz }
+import ./geometry { Facet }
+import ./vertex { Position }
 
 // A face in which rounding may have flattened or turned triangles.
 pub data Suspect {

@@ -4,6 +4,9 @@ import ./cuts { Piece }
 
 pub type Spot = (Int, Int)
 
+pub type GridLine = Int where 0 <= it <= 7
+pub type GridFace = List<(GridLine, GridLine)> where 3 <= it.size <= 8
+
 pub fn turn(a: Spot, b: Spot, c: Spot) -> Int {
   (b.0 - a.0) * (c.1 - a.1) - (b.1 - a.1) * (c.0 - a.0)
 }

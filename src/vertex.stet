@@ -37,6 +37,9 @@ pub data Vertex { position: Xyz, normal: Xyz? = none, uv: Uv? = none }
 
 pub fn Xyz.point(self) -> Point { vec3(@x.value(), @y.value(), @z.value()).to_f64() }
 
+// A position as the model gives it, and as the packed file does.
+pub data Position { written: Point, stored: Xyz }
+
 // Which attributes a vertex has, besides its position.
 pub data Layout { has_normal: Bool, has_uv: Bool }
 
