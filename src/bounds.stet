@@ -1,12 +1,12 @@
 // The smallest box along the axes that holds a mesh.
+import ./geometry
 import ./mesh { Group, Mesh }
 import ./parts { Part }
 import ./vertex { Coordinate, Xyz }
 
 pub data Bounds { low: Xyz, high: Xyz }
 
-// The longest side.
-pub fn Bounds.size(self) -> F64 { (@high.point() - @low.point()).max_abs_component() }
+pub fn Bounds.size(self) -> F64 { geometry.size_of([@low.point(), @high.point()]) }
 
 spec fn Bounds.holds(self, point: Xyz) -> Bool {
   @low.x.rank() <= point.x.rank() <= @high.x.rank()

@@ -1,7 +1,7 @@
 // Decides whether a face is too concave or too bent for its usual cut. README.md gives the limits.
 import vectors { Vec3, vec3 }
 import ./cuts { Fan }
-import ./geometry { Facet, Point }
+import ./geometry { Facet, Point, size_of }
 import ./vertex { Position }
 
 // Modeling tools print few digits, so a corner on a straight side may land just inside it. That
@@ -109,15 +109,4 @@ fn comes_back(points: [Point]) -> Bool {
   stops.sort_with((a, b) => (a.x, a.y, a.z) < (b.x, b.y, b.z))
   stops.dedup()
   stops.size < count
-}
-
-// The longest side of the face's bounds.
-fn size_of(points: [Point]) -> F64 {
-  var low = points[0], high = low
-  for each in points {
-    low = low.min(each)
-    high = high.max(each)
-  }
-
-  (high - low).max_abs_component()
 }

@@ -1,5 +1,5 @@
-// Measures triangles, in 64-bit floats.
-import vectors { Vec3 }
+// Measures triangles and sets of points, in 64-bit floats.
+import vectors { Vec3, vec3 }
 
 pub type Point = Vec3<F64>
 
@@ -34,3 +34,25 @@ pub fn Facet.is_surely_a_line(self) -> Bool {
 
 // The rounded product, and what the rounding left out.
 fn exact_product(a: F64, b: F64) -> (F64, F64) { (a * b, a.mul_add(b, -(a * b))) }
+
+// The bounds of some points.
+pub type Extent { low: Point, high: Point }
+
+pub fn Extent.empty() -> Extent {
+  far = vec3(F64.infinity(), F64.infinity(), F64.infinity())
+  Extent { low: far, high: -far }
+}
+
+pub fn Extent.add(edit self, point: Point) {
+  @low = @low.min(point)
+  @high = @high.max(point)
+}
+
+// The size of a face, or of a model, is the longest side of its bounds.
+pub fn Extent.size(self) -> F64 { (@high - @low).max_abs_component() }
+
+pub fn size_of(points: [Point]) -> F64 {
+  var extent = Extent.empty()
+  for each in points { extent.add(each) }
+  extent.size()
+}

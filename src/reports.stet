@@ -1,6 +1,7 @@
 // Describes a mesh as text.
 import vectors { vec3 }
 import ./bounds { Bounds }
+import ./geometry { Extent }
 import ./mesh { Mesh }
 import ./parts { Part }
 import ./rounding
@@ -76,19 +77,16 @@ fn widest_turned(part: Part) -> F64 {
 
 // Unlike the mesh's bounds, this leaves out any vertex that no triangle uses, as `pack` would.
 fn drawn_size(mesh: Mesh) -> F64 {
-  var low = vec3(F64.infinity(), F64.infinity(), F64.infinity()), high = -low
+  var extent = Extent.empty()
   for group in mesh.groups {
     for part in group.parts {
       for each in part.indices {
-        for index in [each.a, each.b, each.c] {
-          low = low.min(part.vertices[index].position.point())
-          high = high.max(part.vertices[index].position.point())
-        }
+        for index in [each.a, each.b, each.c] { extent.add(part.vertices[index].position.point()) }
       }
     }
   }
 
-  (high - low).max_abs_component()
+  extent.size()
 }
 
 fn with_short_digits(stored: Xyz) -> Position {
