@@ -6,7 +6,7 @@ import ./cuts { Cut }
 import ./faces
 import ./mesh { MaterialName, Surface }
 import ./obj_spec { Context, Step }
-import ./rounding { Suspect, Suspects }
+import ./rounding { Suspects }
 import ./scaling { Scale, unscaled }
 import ./vertex { Coordinate, Layout, Position, Triangle, Uv, Vertex, Xyz }
 
@@ -184,7 +184,7 @@ fn Reader.read_face(edit self, arguments: [u8]) -> List<Triangle> {
   @surface.layout = layout
   if @options.may_recut and faces.recut(corners) is some(pieces) {
     cut = Cut.recut(pieces)
-    @suspects.add(recut_suspect(@face_positions, cut, @line_number))
+    @suspects.check(@line_number, @face_positions, cut)
     return facing_outward(cut.triangles(corners), @options.scale)
   }
 
@@ -193,21 +193,8 @@ fn Reader.read_face(edit self, arguments: [u8]) -> List<Triangle> {
   }
 
   fan = Cut.fan(corners.size)
-  width = rounding.widest_in_cut(@face_positions, fan)
-  @suspects.add(Suspect { line: @line_number, width, deciding_width: width })
+  @suspects.check(@line_number, @face_positions, fan)
   facing_outward(fan.triangles(corners), @options.scale)
-}
-
-// A spoiled triangle in a new cut only counts if the face would be refused with its usual cut too,
-// whether as not convex or as spoiled. So a model that packs without `--concave` packs with it.
-fn recut_suspect(corners: [Position], cut: Cut, line: Int) -> Suspect {
-  width = rounding.widest_in_cut(corners, cut)
-  if width == 0.0 or convexity.refuses(corners) {
-    return Suspect { line, width, deciding_width: width }
-  }
-
-  usual_width = rounding.widest_in_cut(corners, :fan(corners.size))
-  Suspect { line, width, deciding_width: min(width, usual_width) }
 }
 
 // A mirror turns every triangle inside out, and swapping two of its corners turns it back.

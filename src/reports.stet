@@ -1,11 +1,11 @@
 // Describes a mesh as text.
 import vectors { vec3 }
 import ./bounds { Bounds }
-import ./geometry { Extent }
+import ./geometry { Point }
 import ./mesh { Mesh }
 import ./parts { Part }
 import ./rounding
-import ./vertex { Coordinate, Layout, Position, Triangle, Xyz }
+import ./vertex { Coordinate, Layout, Xyz }
 
 pub fn summary(mesh: Mesh) -> Text {
   parts = mesh.groups.sum(group => group.parts.size)
@@ -26,8 +26,8 @@ pub fn bounds_text(box: Bounds) -> Text { "min {xyz_text(box.low)}\nmax {xyz_tex
 // that with the same index width gives it again.
 pub fn write_obj<E>(mesh: Mesh, add: fn([u8]) fails E) {
   add("# {summary(mesh)}\n")
-  digits: Digits = if short_digits_spoil(mesh) { :long } else { :short }
-  var written = Written {}, number = 0
+  digits: Digits = if rounding.would_spoil(mesh, from_short_digits) { :long } else { :short }
+  var earlier = LineCounts {}, number = 0
   for group in mesh.groups {
     // Groups that have no material come first, so they never have to undo a `usemtl`.
     if not group.surface.material.is_empty() {
@@ -37,7 +37,7 @@ pub fn write_obj<E>(mesh: Mesh, add: fn([u8]) fails E) {
     for part in group.parts {
       number += 1
       add("\no part_{number}\n")
-      write_part(part, group.surface.layout, digits, edit written, add)
+      write_part(part, group.surface.layout, digits, edit earlier, add)
     }
   }
 }
@@ -45,52 +45,9 @@ pub fn write_obj<E>(mesh: Mesh, add: fn([u8]) fails E) {
 // The fewest digits that read back as the same 32-bit float, or as the same 64-bit one.
 type Digits = short | long
 
-// Whether `pack` would find a spoiled triangle if the positions were written with short digits.
-fn short_digits_spoil(mesh: Mesh) -> Bool {
-  var widest = 0.0
-  for group in mesh.groups {
-    for part in group.parts { widest = max(widest, widest_turned(part)) }
-  }
-
-  widest > 0.0 and rounding.is_visible(widest, model_size: drawn_size(mesh))
-}
-
-// The width of the widest triangle that short digits would turn, or 0 if it's too thin to matter.
-fn widest_turned(part: Part) -> F64 {
-  // Writing the numbers out and reading them back is slow, and few parts need it.
-  is_at_risk = part.indices.any(each => {
-    (a, b, c) = (part.vertices[each.a], part.vertices[each.b], part.vertices[each.c])
-    rounding.could_be_spoiled(Triangle { a, b, c }.facet())
-  })
-
-  if not is_at_risk { return 0.0 }
-
-  positions = part.vertices.map(each => with_short_digits(each.position))
-  var widest = 0.0
-  for each in part.indices {
-    (a, b, c) = (positions[each.a], positions[each.b], positions[each.c])
-    widest = max(widest, rounding.turned_width(a, b, c))
-  }
-
-  widest
-}
-
-// Unlike the mesh's bounds, this leaves out any vertex that no triangle uses, as `pack` would.
-fn drawn_size(mesh: Mesh) -> F64 {
-  var extent = Extent.empty()
-  for group in mesh.groups {
-    for part in group.parts {
-      for each in part.indices {
-        for index in [each.a, each.b, each.c] { extent.add(part.vertices[index].position.point()) }
-      }
-    }
-  }
-
-  extent.size()
-}
-
-fn with_short_digits(stored: Xyz) -> Position {
-  Position { written: vec3(read_back(stored.x), read_back(stored.y), read_back(stored.z)), stored }
+// The position that `pack` would read from a stored one's short digits.
+fn from_short_digits(stored: Xyz) -> Point {
+  vec3(read_back(stored.x), read_back(stored.y), read_back(stored.z))
 }
 
 fn read_back(number: Coordinate) -> F64 {
@@ -99,13 +56,13 @@ fn read_back(number: Coordinate) -> F64 {
 
 // OBJ numbers each kind of attribute through the whole model, so this counts those of earlier
 // parts.
-type Written { positions: Int = 0, uvs: Int = 0, normals: Int = 0 }
+type LineCounts { positions: Int = 0, uvs: Int = 0, normals: Int = 0 }
 
 fn write_part<E>(
   part: Part,
   layout: Layout,
   digits: Digits,
-  edit written: Written,
+  edit earlier: LineCounts,
   add: fn([u8]) fails E,
 ) {
   for each in part.vertices {
@@ -116,25 +73,25 @@ fn write_part<E>(
 
   for each in part.indices {
     var line = "f"
-    for index in [each.a, each.b, each.c] { add_corner(edit line, index, layout, written) }
+    for index in [each.a, each.b, each.c] { add_corner(edit line, index, layout, earlier) }
     line.push('\n')
     add(line)
   }
 
-  written.positions += part.vertices.size
-  if layout.has_uv { written.uvs += part.vertices.size }
-  if layout.has_normal { written.normals += part.vertices.size }
+  earlier.positions += part.vertices.size
+  if layout.has_uv { earlier.uvs += part.vertices.size }
+  if layout.has_normal { earlier.normals += part.vertices.size }
 }
 
-fn add_corner(edit line: Text, index: Int, layout: Layout, written: Written) {
-  line.add(" {written.positions + index + 1}")
+fn add_corner(edit line: Text, index: Int, layout: Layout, earlier: LineCounts) {
+  line.add(" {earlier.positions + index + 1}")
   if layout.has_uv {
-    line.add("/{written.uvs + index + 1}")
+    line.add("/{earlier.uvs + index + 1}")
   } else if layout.has_normal {
     line.push('/')
   }
 
-  if layout.has_normal { line.add("/{written.normals + index + 1}") }
+  if layout.has_normal { line.add("/{earlier.normals + index + 1}") }
 }
 
 fn position_text(position: Xyz, digits: Digits) -> Text {
