@@ -1,11 +1,33 @@
-// Finds a new cut for a concave face.
+// Chooses how a face is cut into triangles.
 import vectors { vec3 }
 import ./convexity
 import ./cuts { Cut, Fan, Piece, has_edge, looked_up }
 import ./geometry { Point }
 import ./outline { Outline }
 import ./sweep
-import ./vertex { Triangle, Vertex }
+import ./vertex { Position, Triangle, Vertex }
+
+// A face's corners as they're stored, and the position of each, both as written and as stored.
+pub type Face { pub readonly corners: List<Vertex>, pub readonly positions: List<Position> }
+
+// Growing a list is slow, so this has room for more corners than most faces have.
+pub fn Face.new() -> Face {
+  var face = Face { corners: [], positions: [] }
+  face.corners.reserve_exact(16)
+  face.positions.reserve_exact(16)
+  face
+}
+
+pub fn Face.add(edit self, corner: Vertex, position: Position) {
+  @corners.push(corner)
+  @positions.push(position)
+}
+
+// Returns none if the face isn't recut, and is too concave or too bent for its usual cut.
+pub fn Face.cut(self, may_recut: Bool) -> Cut? {
+  if may_recut and recut(@corners) is some(pieces) { return :recut(pieces) }
+  if convexity.refuses(@positions) { none } else { :fan(@corners.size) }
+}
 
 // Cuts a face along its outline, if its fan has a backward triangle. Returns none if it has none,
 // or if the face has no area, crosses itself or is too bent.

@@ -1,9 +1,7 @@
 // Reads a Wavefront OBJ model a line at a time, and passes on the triangles of each face.
 import vectors { Vec3, vec3 }
 import ./bounds { Bounds }
-import ./convexity
-import ./cuts { Cut }
-import ./faces
+import ./faces { Face }
 import ./mesh { MaterialName, Surface }
 import ./obj_spec { Context, Step }
 import ./rounding { Suspects }
@@ -45,9 +43,6 @@ pub type Reader {
   surface: Surface = Surface { material: [], layout: Layout { has_normal: false, has_uv: false } },
   line_number: Int = 0,
   suspects: Suspects = Suspects.new(),
-
-  // The positions of the latest face's corners. It's a field so that faces can share its memory.
-  face_positions: List<Position> = [],
 
   // The start of a statement that goes on in the next line.
   continued: List<u8> = [],
@@ -170,31 +165,18 @@ fn is_in_references(byte: u8) -> Bool { byte.is_space() or byte is '0'..='9' | '
 fn Reader.read_face(edit self, arguments: [u8]) -> List<Triangle> {
   claim @context() == (old self).context()
   claim if succeeds {
-    face = obj_spec.face(@context(), arguments.word_list())
-    result == face.triangles() and face.surface == @surface
+    wanted = obj_spec.face(@context(), arguments.word_list())
+    result == wanted.triangles() and wanted.surface == @surface
   }
 
-  corners = @parse_corners(arguments)
-  if corners.size < 3 { fail Mistake.too_few_corners }
-
-  layout = corners[0].layout()
-  if corners.any(corner => corner.layout() != layout) { fail Mistake.mixed_corners }
-
-  prove obj_spec.face(@context(), arguments.word_list()).corners == corners
-  @surface.layout = layout
-  if @options.may_recut and faces.recut(corners) is some(pieces) {
-    cut = Cut.recut(pieces)
-    @suspects.check(@line_number, @face_positions, cut)
-    return facing_outward(cut.triangles(corners), @options.scale)
-  }
-
-  if convexity.refuses(@face_positions) {
+  face = @parse_face(arguments)
+  cut = face.cut(@options.may_recut) else {
     fail if @options.may_recut { Mistake.cannot_recut } else { Mistake.not_convex }
   }
 
-  fan = Cut.fan(corners.size)
-  @suspects.check(@line_number, @face_positions, fan)
-  facing_outward(fan.triangles(corners), @options.scale)
+  @surface.layout = face.corners[0].layout()
+  @suspects.check(@line_number, face.positions, cut)
+  facing_outward(cut.triangles(face.corners), @options.scale)
 }
 
 // A mirror turns every triangle inside out, and swapping two of its corners turns it back.
@@ -205,28 +187,34 @@ fn facing_outward(take triangles: List<Triangle>, scale: Scale) -> List<Triangle
   triangles.map(each => Triangle { a: each.a, b: each.c, c: each.b })
 }
 
-// This also leaves their positions in `face_positions`.
-fn Reader.parse_corners(edit self, arguments: [u8]) -> List<Vertex> {
+fn Reader.parse_face(self, arguments: [u8]) -> Face {
   spec words = arguments.word_list()
-  claim @context() == (old self).context()
   claim if succeeds {
-    result.size == words.size and every i, each in result {
+    result.corners.size == words.size and every i, each in result.corners {
       obj_spec.corner(@context(), words[i]) returns wanted and each == wanted
     }
   }
 
-  @face_positions.clear()
-  arguments.words().map(word => @parse_corner(word))
+  var face = Face.new()
+  for word in arguments.words() {
+    (corner, position) = @parse_corner(word)
+    face.add(corner, position)
+  }
+
+  if face.corners.size < 3 { fail Mistake.too_few_corners }
+
+  layout = face.corners[0].layout()
+  if face.corners.any(corner => corner.layout() != layout) { fail Mistake.mixed_corners }
+
+  face
 }
 
-fn Reader.parse_corner(edit self, word: [u8]) -> Vertex {
-  claim @context() == (old self).context()
-  claim if succeeds { result == obj_spec.corner(@context(), word) }
+fn Reader.parse_corner(self, word: [u8]) -> (Vertex, Position) {
+  claim if succeeds { result.0 == obj_spec.corner(@context(), word) }
 
   (reference, others) = word.cut('/')
   (uv, normal) = (others else []).cut('/')
   position = look_up(@positions, reference) else fail Mistake.missing_position
-  @face_positions.push(position)
   var corner = Vertex { position: position.stored }
   if not uv.is_empty() {
     corner.uv = some(look_up(@uvs, uv) else fail Mistake.missing_uv)
@@ -236,7 +224,7 @@ fn Reader.parse_corner(edit self, word: [u8]) -> Vertex {
     corner.normal = some(look_up(@normals, digits) else fail Mistake.missing_normal)
   }
 
-  corner
+  (corner, position)
 }
 
 // References count from 1, and negative ones count back from the latest item.
