@@ -288,6 +288,12 @@ test "scaling lets no other mistake through" {
   expect read_all(each("vn 1 2", "vn 1 2 3 4"), half) fails Error { line: 1, mistake: :bad_normal }
 }
 
+test "only with a scale of 1 is a number that's too large reported before a wrong count" {
+  (line, wrong_count) = each(("v 1e39 0", Mistake.bad_position), ("vn 1e39 0", Mistake.bad_normal))
+  expect read_all(line) fails Error { line: 1, mistake: :bad_number }
+  expect read_all(line, scaled_by("0.5")) fails Error { line: 1, mistake: wrong_count }
+}
+
 test "a mirrored face keeps its cut, and each triangle's last two corners are swapped" {
   model = "v 0 1 0\nv 0 2 0\nv 0 3 0\nv 0 4 0\nvt 1\nvt 2\nvt 3\nvt 4\n"
   expect read_all(model + "f 1/1 2/2 3/3 4/4", scaled_by("-1,1,1"))
