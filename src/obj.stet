@@ -138,12 +138,9 @@ fn Reader.read_statement(edit self, statement: [u8]) -> List<Triangle>? {
 
   keyword = keyword_of(statement)
   rest = statement[keyword.size..]
-  scale = @options.scale
   match keyword {
-    "v" if scale == unscaled => @positions.push(parse_position(numbers_in(rest)))
-    "v" => @positions.push(parse_scaled_position(numbers_in(rest), scale))
-    "vn" if scale == unscaled => @normals.push(parse_normal(numbers_in(rest)))
-    "vn" => @normals.push(parse_scaled_normal(numbers_in(rest), scale))
+    "v" => @positions.push(parse_position(numbers_in(rest), @options.scale))
+    "vn" => @normals.push(parse_normal(numbers_in(rest), @options.scale))
     "vt" => @uvs.push(parse_uv(numbers_in(rest)))
     "f" => return @read_face(rest.cut('#').0)
     // Here # doesn't start a comment, or "Material #1" and "Material #2" would become one.
@@ -243,70 +240,79 @@ fn numbers_in(rest: [u8]) -> [u8] {
   numbers
 }
 
-// A weight or a color may follow, and isn't stored.
-fn parse_position(arguments: [u8]) -> Position {
-  claim if succeeds { result.stored == obj_spec.xyz(arguments.word_list()) }
-
-  [x, y, z, ..] = parse_numbers(arguments) else fail Mistake.bad_position
-
-  // Both come from the text, since rounding to 64 bits and then to 32 can be one step off.
-  var words = arguments.words(), written = [0.0; 3]
-  for edit number in written {
-    number = words.next()?.to_float() else panic("it was just read")
-  }
-
-  Position { written: vec3(written[0], written[1], written[2]), stored: Xyz { x, y, z } }
+// How many numbers each attribute is written with. A position's weight or color isn't stored, and
+// nor is a texture coordinate's depth.
+table Attribute | fewest: Int | most: Int       | wrong_count: Mistake {
+  position      | 3           | Int.max_value() | :bad_position
+  normal        | 3           | 3               | :bad_normal
+  uv            | 1           | 3               | :bad_uv
 }
 
-fn parse_normal(arguments: [u8]) -> Xyz {
-  claim if succeeds { result == obj_spec.xyz(arguments.word_list()) }
-
-  [x, y, z] = parse_numbers(arguments) else fail Mistake.bad_normal
-  Xyz { x, y, z }
-}
-
-// A third number is a depth, and isn't stored.
-fn parse_uv(arguments: [u8]) -> Uv {
-  claim if succeeds { result == obj_spec.uv(arguments.word_list()) }
-
-  match parse_numbers(arguments) {
-    [u] => Uv { u, v: Coordinate { bits: 0 } }
-    [u, v] | [u, v, _] => Uv { u, v }
-    else => fail Mistake.bad_uv
-  }
-}
-
-fn parse_numbers(arguments: [u8]) -> List<Coordinate> {
+fn parse_numbers<T: Copy>(arguments: [u8], attribute: Attribute, parse: fn([u8]) -> T?) -> List<T> {
   claim if succeeds {
-    result.size == arguments.word_list().size
-      and every i, each in result { each == obj_spec.number(arguments.word_list(), i) }
+    attribute.fewest <= result.size
+      and result.size == arguments.word_list().size
+      and every i, each in result { identical(parse(arguments.word_list()[i]), some(each)) }
   }
 
-  arguments.words().map(word => Coordinate.parse(word) else fail Mistake.bad_number)
+  numbers = arguments.words().map(word => parse(word) else fail Mistake.bad_number)
+  if not (attribute.fewest <= numbers.size <= attribute.most) { fail attribute.wrong_count }
+  numbers
 }
 
-fn parse_scaled_position(arguments: [u8], scale: Scale) -> Position {
+// Rounding a number to 64 bits and then to 32 can land one step from the nearest 32-bit float. With
+// a scale of 1 there's nothing to multiply, so it's rounded just once, straight from its text. With
+// any other, it's read as a 64-bit float, and needn't fit 32 bits until it's been scaled.
+fn rounds_from_text(scale: Scale) -> Bool { scale == unscaled }
+
+fn parse_position(arguments: [u8], scale: Scale) -> Position {
   claim if succeeds {
-    result.stored == obj_spec.scaled_position(arguments.word_list(), scale)
+    result.stored == obj_spec.position(arguments.word_list(), scale)
   }
 
-  numbers = parse_wide_numbers(arguments)
-  [x, y, z, ..] = numbers else fail Mistake.bad_position
+  if rounds_from_text(scale) {
+    stored = xyz_of(parse_numbers(arguments, :position, Coordinate.parse))
+    return Position { written: reread_as_written(arguments), stored }
+  }
+
+  numbers = parse_numbers(arguments, :position, word => word.to_float())
 
   // A weight or a color isn't scaled, so it has to fit as it's written.
   if numbers[3..].any(extra => not F32(extra).is_finite()) { fail Mistake.bad_number }
 
-  written = scale.position(vec3(x, y, z))
+  written = scale.position(vec3_of(numbers))
   Position { written, stored: round_scaled(written) }
 }
 
-fn parse_scaled_normal(arguments: [u8], scale: Scale) -> Xyz {
-  claim if succeeds {
-    result == obj_spec.scaled_normal(arguments.word_list(), scale)
+fn parse_normal(arguments: [u8], scale: Scale) -> Xyz {
+  claim if succeeds { result == obj_spec.normal(arguments.word_list(), scale) }
+
+  if rounds_from_text(scale) {
+    return xyz_of(parse_numbers(arguments, :normal, Coordinate.parse))
   }
 
-  [x, y, z] = parse_wide_numbers(arguments) else fail Mistake.bad_normal
-  round_scaled(scale.normal(vec3(x, y, z)))
+  round_scaled(scale.normal(vec3_of(parse_numbers(arguments, :normal, word => word.to_float()))))
+}
+
+fn parse_uv(arguments: [u8]) -> Uv {
+  claim if succeeds { result == obj_spec.uv(arguments.word_list()) }
+
+  numbers = parse_numbers(arguments, :uv, Coordinate.parse)
+  Uv { u: numbers[0], v: numbers.get(1) else Coordinate { bits: 0 } }
+}
+
+fn xyz_of(numbers: [Coordinate]) -> Xyz { Xyz { x: numbers[0], y: numbers[1], z: numbers[2] } }
+
+fn vec3_of(numbers: [F64]) -> Vec3<F64> { vec3(numbers[0], numbers[1], numbers[2]) }
+
+// Reads a position's x, y and z again, as 64-bit floats.
+fn reread_as_written(arguments: [u8]) -> Vec3<F64> {
+  var words = arguments.words(), numbers = [0.0; 3]
+  for edit number in numbers {
+    number = words.next()?.to_float() else panic("it was just read")
+  }
+
+  vec3_of(numbers)
 }
 
 fn round_scaled(scaled: Vec3<F64>) -> Xyz {
@@ -317,15 +323,4 @@ fn round_scaled(scaled: Vec3<F64>) -> Xyz {
     y: Coordinate.from_float(F32(scaled.y)) else fail Mistake.too_large,
     z: Coordinate.from_float(F32(scaled.z)) else fail Mistake.too_large,
   }
-}
-
-// A number that's going to be scaled is read as a 64-bit float, and needn't fit 32 bits yet.
-fn parse_wide_numbers(arguments: [u8]) -> List<F64> {
-  claim if succeeds {
-    result.size == arguments.word_list().size and every i, each in result {
-      identical(each, obj_spec.wide_number(arguments.word_list(), i))
-    }
-  }
-
-  arguments.words().map(word => word.to_float() else fail Mistake.bad_number)
 }

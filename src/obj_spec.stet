@@ -45,12 +45,10 @@ pub spec fn after_line(context: Context, line: [u8]) -> Step fails Meaningless {
 pub spec fn after_statement(context: Context, statement: [u8]) -> Step fails Meaningless {
   rest = statement[keyword(statement).size..]
   words = rest.cut('#').0.word_list()
-  scale = context.options.scale
-  is_scaled = scale.x != 1.0 or scale.y != 1.0 or scale.z != 1.0
   var next = context
   match keyword(statement) {
-    "v" => next.positions += [if is_scaled { scaled_position(words, scale) } else { xyz(words) }]
-    "vn" => next.normals += [if is_scaled { scaled_normal(words, scale) } else { xyz(words) }]
+    "v" => next.positions += [position(words, context.options.scale)]
+    "vn" => next.normals += [normal(words, context.options.scale)]
     "vt" => next.uvs += [uv(words)]
     "usemtl" => next.material = rest.trim()
     "f" => return Step { context, face: face(context, words) }
@@ -102,6 +100,16 @@ pub spec fn index(digits: [u8], count: Int) -> Int fails Meaningless {
   if 1 <= -reference <= count { return count + reference }
   fail Meaningless {}
 }
+
+pub spec fn position(words: [List<u8>], scale: Scale) -> Xyz fails Meaningless {
+  if is_scaled(scale) { scaled_position(words, scale) } else { xyz(words) }
+}
+
+pub spec fn normal(words: [List<u8>], scale: Scale) -> Xyz fails Meaningless {
+  if is_scaled(scale) { scaled_normal(words, scale) } else { xyz(words) }
+}
+
+spec fn is_scaled(scale: Scale) -> Bool { scale.x != 1.0 or scale.y != 1.0 or scale.z != 1.0 }
 
 // Each coordinate is multiplied by its factor in 64-bit floats, and then rounded.
 pub spec fn scaled_position(words: [List<u8>], scale: Scale) -> Xyz fails Meaningless {

@@ -21,8 +21,11 @@ pub fn Coordinate.from_float(value: F32) -> Coordinate? {
   if is_coordinate(bits) { Coordinate { bits } } else { none }
 }
 
-// Returns none unless the text is a number that fits a 32-bit float.
-pub fn Coordinate.parse(text: [u8]) -> Coordinate? { Coordinate.from_float(try text.to_f32()) }
+// Returns none unless the text is a number that fits a 32-bit float. It's inline since the reader
+// calls it for every number.
+pub inline fn Coordinate.parse(text: [u8]) -> Coordinate? {
+  Coordinate.from_float(try text.to_f32())
+}
 
 pub fn Coordinate.value(self) -> F32 { F32.from_bits(@bits) }
 
