@@ -167,6 +167,7 @@ fn Reader.read_face(edit self, arguments: [u8]) -> List<Triangle> {
   }
 
   face = @parse_face(arguments)
+  prove obj_spec.face(@context(), arguments.word_list()).corners == face.corners
   cut = face.cut(@options.may_recut) else {
     fail if @options.may_recut { Mistake.cannot_recut } else { Mistake.not_convex }
   }
@@ -187,13 +188,18 @@ fn facing_outward(take triangles: List<Triangle>, scale: Scale) -> List<Triangle
 fn Reader.parse_face(self, arguments: [u8]) -> Face {
   spec words = arguments.word_list()
   claim if succeeds {
-    result.corners.size == words.size and every i, each in result.corners {
+    result.corners.size == words.size and words.size >= 3 and every i, each in result.corners {
       obj_spec.corner(@context(), words[i]) returns wanted and each == wanted
     }
   }
 
   var face = Face.new()
   for word in arguments.words() {
+    invariant face.corners.size <= words.size and _rest.remaining() == words[face.corners.size..]
+    invariant every i, each in face.corners {
+      obj_spec.corner(@context(), words[i]) returns wanted and each == wanted
+    }
+
     (corner, position) = @parse_corner(word)
     face.add(corner, position)
   }
