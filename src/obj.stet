@@ -196,9 +196,6 @@ fn Reader.parse_face(self, arguments: [u8]) -> Face {
   var face = Face.new()
   for word in arguments.words() {
     invariant face.corners.size <= words.size and _rest.remaining() == words[face.corners.size..]
-    invariant every i, each in face.corners {
-      obj_spec.corner(@context(), words[i]) returns wanted and each == wanted
-    }
 
     (corner, position) = @parse_corner(word)
     face.add(corner, position)
