@@ -1,6 +1,8 @@
+import arrays
 import math { tau }
+import ./exact { Vector, dot, fan_normals, sum_of }
 import ./points { bent, corners_at, dented_square, flat, laid_out, notched_floor, planes }
-import ./shapes { GridFace, exact_fan, returns_to_a_spot }
+import ./shapes { GridFace, TinyFace, exact_fan, returns_to_a_spot }
 
 // A face *folds* if it can't have its usual cut.
 pub fn folds(points: [Point]) -> Bool {
@@ -123,35 +125,21 @@ test "a square of rough terrain never folds, whichever corner is first and which
   }))
 }
 
-// A model of README.md's rule for bent faces, in exact integers. In a cube this small, the
-// allowance for slivers excuses no triangle.
-type CubeLine = Int where 0 <= it <= 2
-type CubeFace = List<[CubeLine; 3]> where 4 <= it.size <= 6
-
-fn exact_normals(corners: CubeFace) -> List<[Int; 3]> {
-  spokes = corners.map(at => [at[0] - corners[0][0], at[1] - corners[0][1], at[2] - corners[0][2]])
-  List.filled_by(corners.size - 2, i => {
-    (u, v) = (spokes[i + 1], spokes[i + 2])
-    [u[1] * v[2] - u[2] * v[1], u[2] * v[0] - u[0] * v[2], u[0] * v[1] - u[1] * v[0]]
-  })
-}
-
-fn exact_dot(u: [Int], v: [Int]) -> Int { u[0] * v[0] + u[1] * v[1] + u[2] * v[2] }
-
 // In units of 2^-24, rounded down, so that a sum of lengths is never too high.
-fn fixed_length(v: [Int]) -> Int { (exact_dot(v, v) << 48).isqrt() }
+fn fixed_length(v: Vector) -> Int { (Int(dot(v, v)) << 48).isqrt() }
 
-fn is_accepted(corners: CubeFace) -> Bool {
-  normals = exact_normals(corners)
-  largest = normals.max_by(normal => exact_dot(normal, normal)) else panic("it isn't empty")
-  direction = List.filled_by(3, axis => normals.sum(normal => normal[axis]))
-  is_clear =
-    fixed_length(direction.map(part => 4 * part)) >= normals.sum(normal => fixed_length(normal))
-  (is_clear and normals.all(normal => exact_dot(normal, direction) >= 0))
-    or normals.all(normal => exact_dot(normal, largest) >= 0)
+// A model of README.md's rule for bent faces, in exact integers.
+fn is_accepted(corners: TinyFace) -> Bool {
+  normals = fan_normals(corners.map(at => arrays.map(at, line => Int(line))))
+  largest = normals.max_by(normal => dot(normal, normal)) else panic("it isn't empty")
+  direction = sum_of(normals)
+  is_clear = fixed_length(arrays.map(direction, part => 4 * part))
+    >= normals.sum(normal => fixed_length(normal))
+  (is_clear and normals.all(normal => dot(normal, direction) >= 0))
+    or normals.all(normal => dot(normal, largest) >= 0)
 }
 
-test "a bent face folds just if the rule refuses it, wherever it is" (faces: List<CubeFace>) {
+test "a bent face folds just if the rule refuses it, wherever it is" (faces: List<TinyFace>) {
   start = each(0, 8_388_608)
   for corners in faces {
     points = corners.map(at => vec3(F64(start + at[0]), F64(start + at[1]), F64(start + at[2])))

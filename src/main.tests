@@ -1,9 +1,11 @@
 // These tests run the real main on a simulated machine.
+import arrays
 import random
 import server/scenarios {
   CommandResult, check_all_or_nothing, read_file, read_file_bytes, run_command, write_file,
 }
 import ./cuts { Piece }
+import ./exact { Vector, dot, minus, normal }
 import ./faces { recut }
 import ./samples { numbered, packed, triangle, triangles_of, with_one_layout, xyz }
 import ./shapes { Placed, Spot, span, with_halved_sides }
@@ -211,19 +213,8 @@ test "a triangle that's too thin to see is kept, though rounding turns it over" 
 }
 
 // A model of README.md's rule for spoiled triangles, in exact integers. They count eighths.
-type Eighths = List<Int>
-
-fn minus(u: [Int], v: [Int]) -> Eighths { List.filled_by(3, axis => u[axis] - v[axis]) }
-
-fn dot(u: [Int], v: [Int]) -> i128 { u[0] * v[0] + u[1] * v[1] + u[2] * v[2] }
-
-fn exact_normal(corners: [Eighths]) -> [Int; 3] {
-  (u, v) = (minus(corners[1], corners[0]), minus(corners[2], corners[0]))
-  [u[1] * v[2] - u[2] * v[1], u[2] * v[0] - u[0] * v[2], u[0] * v[1] - u[1] * v[0]]
-}
-
-fn is_spoiled(written: [Eighths], stored: [Eighths], model_size: i128) -> Bool {
-  (was, now) = (exact_normal(written), exact_normal(stored))
+fn is_spoiled(written: [Vector], stored: [Vector], model_size: i128) -> Bool {
+  (was, now) = (normal(written[0], written[1], written[2]), normal(stored[0], stored[1], stored[2]))
   facing = dot(was, now)
   is_turned = facing <= 0 or 2 * facing * facing < dot(was, was) * dot(now, now)
   sides = List.filled_by(3, i => minus(written[i], written[(i + 1) % 3]))
@@ -239,8 +230,8 @@ table Place    | start: F64   | step: F64 {
   far_negative | -8_388_608.0 | -0.125
 }
 
-fn rounded(point: [Int], places: [Place]) -> Eighths {
-  List.filled_by(3, axis => {
+fn rounded(point: [Int], places: [Place]) -> Vector {
+  arrays.map([0, 1, 2], axis => {
     at = point[axis]
     if places[axis] is :near { at } else { (at + 3 + at / 8 % 2) / 8 * 8 }  // Ties go to even.
   })
@@ -262,11 +253,11 @@ test "a model is refused just if rounding spoils a triangle, and that face is na
       places = List.filled_by(3, _ => Place.all[rng.below(3)])
       spread = rng.between(4, 64)
       var faces = List.filled_by(rng.between(1, 3), _ => {
-        List.filled_by(3, _ => List.filled_by(3, _ => rng.below(spread)))
+        List.filled_by(3, _ => [rng.below(spread), rng.below(spread), rng.below(spread)])
       })
 
       // A face that's only a point can make the model so large that the others don't show.
-      var outlier: Eighths = [0, 0, 0]
+      var outlier: Vector = [0, 0, 0]
       outlier[rng.below(3)] = rng.below(1 << rng.between(16, 25))
       if rng.chance(0.7) {
         faces.insert(rng.below(faces.size + 1), List.filled(3, outlier))
@@ -274,7 +265,8 @@ test "a model is refused just if rounding spoils a triangle, and that face is na
 
       stored = faces.map(face => face.map(point => rounded(point, places)))
       points = stored.flat_map(face => face)
-      size = points.flat_map(a => points.flat_map(b => minus(a, b))).max() else panic("it has one")
+      size = points.flat_map(a => points.flat_map(b => minus(a, b).list())).max()
+        else panic("it has one")
       var model = "v 1e30 0 0\n", refusals = List<CommandResult>()  // No face uses that position.
       for i, face in faces {
         for point in face { model.add(position_line(point, places)) }
@@ -656,13 +648,14 @@ fn widest_spoiled(face: Placed, cut: [Piece], model_size: Int) -> F64? {
 
     sides = List.filled_by(3, i => minus(written[i], written[(i + 1) % 3]))
     longest = try sides.map(side => dot(side, side)).max()
-    F64(dot(exact_normal(written), exact_normal(written))) / F64(longest)
+    area = normal(written[0], written[1], written[2])
+    F64(dot(area, area)) / F64(longest)
   })
 
   widths.max_by(width => width)
 }
 
-fn in_space(spot: Spot) -> Eighths { [0, spot.0, spot.1] }
+fn in_space(spot: Spot) -> Vector { [0, spot.0, spot.1] }
 
 // Few faces have a new cut that rounding could spoil, so this has several tries at finding one.
 fn face_at_risk(edit rng: random.Rng, start: Spot) -> Placed {

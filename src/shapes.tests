@@ -7,6 +7,14 @@ pub type Spot = (Int, Int)
 pub type GridLine = Int where 0 <= it <= 7
 pub type GridFace = List<(GridLine, GridLine)> where 3 <= it.size <= 8
 
+// Faces in space, whose corners are often in a line or at one point.
+type CubeLine = Int where -3 <= it <= 3
+pub type CubeFace = List<[CubeLine; 3]> where 3 <= it.size <= 6
+
+// These are in a cube so small that the allowance for slivers excuses no triangle.
+type TinyLine = Int where 0 <= it <= 2
+pub type TinyFace = List<[TinyLine; 3]> where 4 <= it.size <= 6
+
 pub fn turn(a: Spot, b: Spot, c: Spot) -> Int {
   (b.0 - a.0) * (c.1 - a.1) - (b.1 - a.1) * (c.0 - a.0)
 }
@@ -25,14 +33,14 @@ fn is_within(spot: Spot, side: (Spot, Spot)) -> Bool {
   turn(side.0, side.1, spot) == 0 and (side.0 < spot < side.1 or side.1 < spot < side.0)
 }
 
-pub fn cross(first: (Spot, Spot), second: (Spot, Spot)) -> Bool {
+pub fn sides_cross(first: (Spot, Spot), second: (Spot, Spot)) -> Bool {
   ((a, b), (c, d)) = (first, second)
   turn(a, b, c) * turn(a, b, d) < 0 and turn(c, d, a) * turn(c, d, b) < 0
 }
 
 pub fn crosses_itself(shape: [Spot]) -> Bool {
   sides = sides_of(shape)
-  sides.any(first => sides.any(second => cross(first, second)))
+  sides.any(first => sides.any(second => sides_cross(first, second)))
 }
 
 pub fn touches_itself(shape: [Spot]) -> Bool {
@@ -216,7 +224,7 @@ fn has_room(shape: [Spot], hole: [Spot], seam: (Spot, Spot)) -> Bool {
   sides = old_sides + new_sides
   hole.all(spot => winding(shape, spot) == 1 and not shape.has(spot))
     and shape.all(spot => winding(hole, spot) == 0)
-    and not new_sides.any(first => sides.any(second => cross(first, second)))
+    and not new_sides.any(first => sides.any(second => sides_cross(first, second)))
     and not sides.any(side => hole.any(spot => is_within(spot, side)))
     and not new_sides.any(side => shape.any(spot => is_within(spot, side)))
 }

@@ -1,7 +1,8 @@
 import random
 import ./samples { xyz }
 import ./shapes {
-  Spot, count_flat, cross, crosses_itself, expect_exact_cut, restarted, touches_itself, with_holes,
+  Spot, count_flat, crosses_itself, expect_exact_cut, restarted, sides_cross, touches_itself,
+  with_holes,
 }
 
 fn cut_of(shape: [Spot]) -> List<Piece>? {
@@ -43,7 +44,7 @@ test "a scribble gets the right verdict at each step of its untangling" (seed: u
   while crosses_itself(shape) {
     shape = restarted(shape, first: 1, step: 1)
     for i in 3..shape.size {
-      if cross((shape[0], shape[1]), (shape[i - 1], shape[i])) {
+      if sides_cross((shape[0], shape[1]), (shape[i - 1], shape[i])) {
         shape[1..i].reverse()
         expect_right_verdict(shape)
       }
