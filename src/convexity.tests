@@ -1,7 +1,9 @@
 import arrays
 import math { tau }
 import ./exact { Vector, dot, fan_normals, sum_of }
-import ./points { bent, corners_at, dented_square, flat, laid_out, notched_floor, planes }
+import ./points {
+  corners_at, dented_square, flat, in_space, laid_out, notched_floor, on_slope, planes,
+}
 import ./shapes { GridFace, TinyFace, exact_fan, returns_to_a_spot }
 
 // A face *folds* if it can't have its usual cut.
@@ -96,12 +98,7 @@ test "rounding along a side doesn't excuse a dent across it" {
 
 // The model uses exact integers. On a grid this small, any triangle is more than a sliver.
 test "a face folds just if its triangles wind both ways" (corners: GridFace, tilt: (i8, i8)) {
-  (x0, y0) = corners[0]
-  turns = List.filled_by(corners.size - 2, i => {
-    ((x1, y1), (x2, y2)) = (corners[i + 1], corners[i + 2])
-    (x1 - x0) * (y2 - y0) - (y1 - y0) * (x2 - x0)
-  })
-
+  turns = exact_fan(corners.map(((x, y)) => (Int(x), Int(y)))).map(each => each.turn)
   points = corners.map(((x, y)) => vec3(F64(x), F64(y), F64(x * tilt.0 + y * tilt.1) / 16.0))
   expect folds(points) == (turns.any(turn => turn > 0) and turns.any(turn => turn < 0))
 }
@@ -148,33 +145,33 @@ test "a bent face folds just if the rule refuses it, wherever it is" (faces: Lis
 }
 
 test "a face needn't agree with its largest triangle, if it agrees with its direction" {
-  expect not folds(bent([(0, 0, 18), (64, 0, 0), (64, 64, 115), (0, 64, 0)]))
-  expect not folds(bent([(0, 0, 0), (1, 0, 0), (0, 1, 0), (1, 0, 1)]))
+  expect not folds(in_space([(0, 0, 18), (64, 0, 0), (64, 64, 115), (0, 64, 0)]))
+  expect not folds(in_space([(0, 0, 0), (1, 0, 0), (0, 1, 0), (1, 0, 1)]))
 }
 
 test "a face that agrees with its largest triangle needn't meet the rule for its direction" {
   // The normals are (4, 0, 0), (0, 2, 0) and (0, -1, 0), and the last faces against their sum.
-  expect not folds(bent([(0, 0, 0), (0, 2, 1), (0, 0, 2), (1, 0, 1), (1, 0, 2)]))
+  expect not folds(in_space([(0, 0, 0), (0, 2, 1), (0, 0, 2), (1, 0, 1), (1, 0, 2)]))
 
   // The pleats cancel out, and leave a sum that's a fifth of the area.
   pleat = [(1, 0, 1), (0, 0, 2)]
-  expect not folds(bent([(0, 0, 0), (0, 2, 1), (0, 0, 2)] + pleat.repeat(4)))
+  expect not folds(in_space([(0, 0, 0), (0, 2, 1), (0, 0, 2)] + pleat.repeat(4)))
 }
 
 test "a face's direction has to be a quarter as long as its area, at any scale" {
   // The limit for this saddle is a height of the square root of 7.5, or 2.738613 sides.
   scale = each(1e-30, 1.0, -1.0, 1e30)
   height = each(273_861, 273_862)
-  saddle = bent([(0, 0, 0), (100_000, 0, height), (100_000, 100_000, 0), (0, 100_000, height)])
+  saddle = in_space([(0, 0, 0), (100_000, 0, height), (100_000, 100_000, 0), (0, 100_000, height)])
   expect folds(saddle.map(corner => corner.scale(scale))) == (height == 273_862)
 }
 
 test "exactly a quarter is enough" {
   // The normals' lengths are 15 and 17, and their sum's is 8.
-  expect not folds(bent([(0, 0, 0), (3, 3, 4), (0, 3, 4), (3, -2, 0)]))
+  expect not folds(in_space([(0, 0, 0), (3, 3, 4), (0, 3, 4), (3, -2, 0)]))
 
   // Here they're 6, 9, 9 and 6 times the square root of 2, which floats don't add up exactly.
-  expect not folds(bent([(0, 0, 0), (-3, -2, -2), (3, 0, 0), (0, -3, 3), (3, -3, 3)]))
+  expect not folds(in_space([(0, 0, 0), (-3, -2, -2), (3, 0, 0), (0, -3, 3), (3, -3, 3)]))
 }
 
 // From above it's a dented square. Its second and fourth corners are raised by the length of a
@@ -224,8 +221,8 @@ test "backward triangles are excused just if they're small and thin, and the fac
       size = max(max(length, depth), rise)
       is_thin = not backward.any(each => each.is_wider(size, divisor: 500))
       is_excused = if has_allowance { is_small and is_thin } else { backward.is_empty() }
-      rest = bent([(length, 0, rise), (length, depth, 0), (0, depth, rise)])
-      face = bent(start.map(((x, y)) => (x, y, 0))) + [vec3(gap, 0.0, 0.0)] + rest
+      rest = in_space([(length, 0, rise), (length, depth, 0), (0, depth, rise)])
+      face = on_slope(start) + [vec3(gap, 0.0, 0.0)] + rest
       expect folds(face) == not is_excused
     }
   }
@@ -305,7 +302,7 @@ test "a stretched face folds just if it winds both ways and still has a wide tri
     triangles = exact_fan(corners)
     has_area = triangles.any(each => each.is_wider(size, divisor: 10_000))
     winds_both_ways = triangles.any(each => each.turn > 0) and triangles.any(each => each.turn < 0)
-    expect folds(bent(corners.map(((x, y)) => (x, y, 0)))) == (has_area and winds_both_ways)
+    expect folds(on_slope(corners)) == (has_area and winds_both_ways)
   }
 }
 

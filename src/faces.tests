@@ -1,6 +1,6 @@
 import random
 import ./convexity { folds }
-import ./points { bent, corners_at, dented_square, laid_out, notched_floor, planes }
+import ./points { corners_at, dented_square, in_space, laid_out, notched_floor, on_slope, planes }
 import ./samples { uv }
 import ./shapes {
   GridFace, Spot, count_flat, exact_fan, expect_exact_cut, restarted, touches_itself, with_holes,
@@ -17,8 +17,7 @@ test "a flat face that never touches itself is recut just if its fan winds both 
     turns = exact_fan(shape).map(each => each.turn)
     winds_both_ways = turns.any(turn => turn > 0) and turns.any(turn => turn < 0)
     if not (winds_both_ways and touches_itself(shape)) {
-      expect is_recut(bent(shape.map(((x, y)) => (x, y, x * tilt.0 + y * tilt.1))))
-        == winds_both_ways
+      expect is_recut(on_slope(shape, tilt)) == winds_both_ways
     }
   }
 }
@@ -61,7 +60,7 @@ test "a face that counts as having no area isn't recut" {
 
 // A fan's triangle is no wider than its outer side.
 test "an L has area, even if its sides are all under 1/10,000 of its size" {
-  floor = bent([(2, 0, 0), (2, 1, 0), (1, 1, 0), (1, 2, 0), (0, 2, 0), (0, 0, 0)])
+  floor = on_slope([(2, 0), (2, 1), (1, 1), (1, 2), (0, 2), (0, 0)])
   steps = 11_000
   fine = List.filled_by(6 * steps, i => {
     floor[i / steps].mix(floor[(i / steps + 1) % 6], F64(i % steps) / F64(steps))
@@ -74,17 +73,17 @@ test "a bent face is recut if a triangle faces against its direction, but not if
   // The first triangle stands upright when the depth is 0, and the direction is straight up.
   depth = each(0, 1)
   face = [(0, 0, 0), (4, depth, 1), (8, 0, 0), (8, 8, 0), (4, 8, 1), (0, 8, 0)]
-  expect is_recut(bent(face)) == (depth == 1)
+  expect is_recut(in_space(face)) == (depth == 1)
 }
 
 test "the rule of the quarter is judged on the new triangles" {
   // This dart has only one cut. Its limit is a height of the square root of 15, or 3.872983.
   height = each(387_298, 387_299)
   dart = [(-100_000, -100_000, height), (0, 0, 0), (100_000, -100_000, height), (0, 100_000, 0)]
-  expect is_recut(bent(dart)) == (height == 387_298)
+  expect is_recut(in_space(dart)) == (height == 387_298)
 
   // A thin L's fan mostly cancels out.
-  expect is_recut(bent([(99, 0, 0), (99, 1, 0), (1, 1, 0), (1, 99, 0), (0, 99, 0), (0, 0, 0)]))
+  expect is_recut(on_slope([(99, 0), (99, 1), (1, 1), (1, 99), (0, 99), (0, 0)]))
 }
 
 test "corners that share a position may differ, unless their seams are out of order" {
@@ -92,7 +91,7 @@ test "corners that share a position may differ, unless their seams are out of or
   low: List<Spot> = [(0, 0), (5, 2), (7, 4), (7, 4), (7, 2), (5, 2)]
   is_in_order = each(true, false)
   shape = (if is_in_order { high + low } else { low + high }) + [(0, 0), (9, 0), (9, 9), (0, 9)]
-  plain = corners_at(bent(shape.map(((x, y)) => (x, y, 0))))
+  plain = corners_at(on_slope(shape))
   expect recut(plain) is not none
 
   marked = List.filled_by(plain.size, i => Vertex { ..plain[i], uv: uv(F32(i), 0.0) })
@@ -124,5 +123,5 @@ test "the quick test passes a convex face with repeats and with corners in a lin
 ) {
   diamond = [(0, 0), (1, 1), (3, 3), (3, 3), (1, 5), (0, 6), (-3, 3), (-1, 1)]
   shape = restarted(diamond, first: each(0..8), step: 1)
-  expect passes_quick_test(corners_at(bent(shape.map(((x, y)) => (x, y, x * tilt.0 + y * tilt.1)))))
+  expect passes_quick_test(corners_at(on_slope(shape, tilt)))
 }

@@ -2,6 +2,7 @@
 import vectors { vec3 }
 import ./geometry { Point }
 import ./samples { xyz }
+import ./shapes { Spot }
 import ./vertex { Vertex }
 
 pub fn corners_at(points: [Point]) -> List<Vertex> {
@@ -12,8 +13,13 @@ pub fn flat(points: [(F64, F64)], z: F64 = 0.0) -> List<Point> {
   points.map(((x, y)) => vec3(x, y, z))
 }
 
-pub fn bent(points: [(Int, Int, Int)]) -> List<Point> {
+pub fn in_space(points: [(Int, Int, Int)]) -> List<Point> {
   points.map(((x, y, z)) => vec3(F64(x), F64(y), F64(z)))
+}
+
+// A flat face, whose height is x times the first tilt plus y times the second.
+pub fn on_slope(shape: [Spot], tilt: (i8, i8) = (0, 0)) -> List<Point> {
+  in_space(shape.map(((x, y)) => (x, y, x * tilt.0 + y * tilt.1)))
 }
 
 // Lays a flat shape in the plane of two axes, at a place on the third that shouldn't matter.
