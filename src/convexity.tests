@@ -1,10 +1,9 @@
-import arrays
 import math { tau }
-import ./exact { Vector, dot, fan_normals, sum_of }
+import ./convexity_model { exact_fan, is_accepted, returns_to_a_spot }
 import ./points {
   corners_at, dented_square, flat, in_space, laid_out, notched_floor, on_slope, planes,
 }
-import ./shapes { GridFace, TinyFace, exact_fan, returns_to_a_spot }
+import ./shapes { GridFace, TinyFace }
 
 // A face *folds* if it can't have its usual cut.
 pub fn folds(points: [Point]) -> Bool {
@@ -120,20 +119,6 @@ test "a square of rough terrain never folds, whichever corner is first and which
     at = [F64(x + place.0), F64(y + place.1), F64(heights[corner]) / 64.0 + F64(place.2)]
     vec3(at[up], at[(up + 1) % 3], at[(up + 2) % 3])
   }))
-}
-
-// In units of 2^-24, rounded down, so that a sum of lengths is never too high.
-fn fixed_length(v: Vector) -> Int { (Int(dot(v, v)) << 48).isqrt() }
-
-// A model of README.md's rule for bent faces, in exact integers.
-fn is_accepted(corners: TinyFace) -> Bool {
-  normals = fan_normals(corners.map(at => arrays.map(at, line => Int(line))))
-  largest = normals.max_by(normal => dot(normal, normal)) else panic("it isn't empty")
-  direction = sum_of(normals)
-  is_clear = fixed_length(arrays.map(direction, part => 4 * part))
-    >= normals.sum(normal => fixed_length(normal))
-  (is_clear and normals.all(normal => dot(normal, direction) >= 0))
-    or normals.all(normal => dot(normal, largest) >= 0)
 }
 
 test "a bent face folds just if the rule refuses it, wherever it is" (faces: List<TinyFace>) {

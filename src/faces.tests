@@ -1,10 +1,10 @@
 import random
 import ./convexity { folds }
+import ./convexity_model { exact_fan }
+import ./flat_judge { Spot, count_flat, expect_exact_cut, touches_itself, usual_cut }
 import ./points { corners_at, dented_square, in_space, laid_out, notched_floor, on_slope, planes }
 import ./samples { uv }
-import ./shapes {
-  GridFace, Spot, count_flat, exact_fan, expect_exact_cut, restarted, touches_itself, with_holes,
-}
+import ./shapes { GridFace, restarted, with_holes }
 
 fn is_recut(points: [Point]) -> Bool { recut(corners_at(points)) is not none }
 
@@ -34,8 +34,7 @@ test "a face with holes is covered exactly once, in any plane and at any scale" 
     vec3(at[up], at[(up + 1) % 3], at[(up + 2) % 3]).scale(scale)
   })))
 
-  usual = List.filled_by(shape.size - 2, i => Piece { a: 0, b: i + 1, c: i + 2 })
-  expect_exact_cut(shape, found else usual)
+  expect_exact_cut(shape, found else usual_cut(shape))
   if found is some(new) { expect count_flat(shape, new) == 0 }
 }
 

@@ -4,11 +4,14 @@ import random
 import server/scenarios {
   CommandResult, check_all_or_nothing, read_file, read_file_bytes, run_command, write_file,
 }
+import ./convexity_model { is_refused, size_of }
 import ./cuts { Piece }
 import ./exact { Vector, dot, minus, normal }
 import ./faces { recut }
+import ./flat_judge { Spot, usual_cut }
+import ./obj_text { face_text }
 import ./samples { numbered, packed, triangle, triangles_of, with_one_layout, xyz }
-import ./shapes { Placed, Spot, span, with_halved_sides }
+import ./shapes { Placed, with_halved_sides }
 import ./vertex { Triangle, Vertex }
 
 const crate: [u8] = embed "../examples/crate.obj"
@@ -677,15 +680,13 @@ test "--concave finds a face spoiled just if its cut is, and it'd be refused wit
 
       // A face that's only a point can make the model so large that some triangles don't show.
       outlier = Placed.at(start, List.filled(3, (rng.below(1 << rng.between(12, 22)), 0)))
-      faces =
-        drawn.filter(face => not face.is_too_concave() or new_cut(face) is not none) + [outlier]
-      spots = faces.flat_map(face => face.stored)
-      size = max(span(spots.map(spot => spot.0)), span(spots.map(spot => spot.1)))
+      faces = drawn.filter(face => not is_refused(face) or new_cut(face) is not none) + [outlier]
+      size = size_of(faces.flat_map(face => face.stored))
       var model = "", refusals = List<(F64, CommandResult)>()
       for face in faces {
-        model.add(face.text(plane: 0))
-        usual = List.filled_by(face.stored.size - 2, i => Piece { a: 0, b: i + 1, c: i + 2 })
-        packs_without = not face.is_too_concave() and widest_spoiled(face, usual, size) is none
+        model.add(face_text(face, plane: 0))
+        usual = usual_cut(face.stored)
+        packs_without = not is_refused(face) and widest_spoiled(face, usual, size) is none
         width = widest_spoiled(face, new_cut(face) else usual, size) else continue
         if not packs_without { refusals.push((width, spoiled_at(model.count("\n")))) }
       }

@@ -1,4 +1,6 @@
 import random
+import ./convexity_model { is_refused }
+import ./obj_text { face_text }
 import ./samples { numbered, triangle, uv, xyz }
 import ./shapes { Placed, anywhere, restarted, with_divided_sides }
 
@@ -168,9 +170,9 @@ test "a face that can't be cut without turning a triangle over is refused" {
 
 // With --concave, such a face may be recut instead, but it never gets its usual cut.
 fn expect_refused_just_if_too_concave(face: Placed, plane: Int) {
-  model = face.text(plane)
+  model = face_text(face, plane)
   line = face.written.size + 1
-  if not face.is_too_concave() {
+  if not is_refused(face) {
     expect read_all(model).size == face.written.size - 2
     expect read_all(model, Options { may_recut: true }).size == face.written.size - 2
     return

@@ -1,8 +1,8 @@
 // Faces as lists of points, for the tests that judge or recut one.
 import vectors { vec3 }
+import ./flat_judge { Spot }
 import ./geometry { Point }
 import ./samples { xyz }
-import ./shapes { Spot }
 import ./vertex { Vertex }
 
 pub fn corners_at(points: [Point]) -> List<Vertex> {

@@ -1,9 +1,9 @@
 import random
-import ./samples { xyz }
-import ./shapes {
-  Spot, count_flat, crosses_itself, expect_exact_cut, restarted, sides_cross, touches_itself,
-  with_holes,
+import ./flat_judge {
+  Spot, count_flat, crosses_itself, expect_exact_cut, sides_cross, touches_itself,
 }
+import ./samples { xyz }
+import ./shapes { restarted, with_holes }
 
 fn cut_of(shape: [Spot]) -> List<Piece>? {
   cut(try Outline.of(shape.map(((x, y)) => xyz(F32(x), F32(y), 0.0))))
