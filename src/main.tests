@@ -24,8 +24,28 @@ fn with_tool(scene: fn()) {
   })
 }
 
+// Packs the model from the file `in` to the file `out`.
+fn pack_text(model: Str, options: Str = "") -> CommandResult {
+  write_file("in", model)
+  run_command("pack in -o out {options}")
+}
+
 fn failed(exit_code: u8, message: Str) -> CommandResult {
   CommandResult { exit_code, stderr: "meshpack: {message}\n" }
+}
+
+fn not_convex_at(line: Int) -> CommandResult {
+  harm = "cutting it would turn a triangle over"
+  failed(1, "in:{line}: this face isn't convex, and {harm}, so try --concave")
+}
+
+fn cannot_recut_at(line: Int) -> CommandResult {
+  failed(1, "in:{line}: this face crosses itself or is too bent")
+}
+
+fn spoiled_at(line: Int) -> CommandResult {
+  harm = "rounding would spoil a triangle of this face"
+  failed(1, "in:{line}: {harm}, so move the model nearer the origin")
 }
 
 test "pack writes the model with the chosen index width, or 16 bits" with scenarios {
@@ -42,16 +62,14 @@ test "a model may have a byte-order mark, CR LF, and no ending on its last line"
   model =
     each("", "\u{feff}") + one_face.trim().replace("\n", each("\n", "\r\n")) + each("", "\r\n")
   with_tool(() => {
-    write_file("in", model)
-    expect run_command("pack in -o out") == CommandResult {}
+    expect pack_text(model) == CommandResult {}
     expect read_file_bytes("out") == encoder.encode(packed([("", triangle(1, 2, 3))], :short))
   })
 }
 
 test "pack warns of what it leaves out" with scenarios {
   with_tool(() => {
-    write_file("in", one_face + "l 1 2\np 3\n")
-    expect run_command("pack in -o out")
+    expect pack_text(one_face + "l 1 2\np 3\n")
       == CommandResult { stderr: "meshpack: in: warning: left out 2 line or point statements\n" }
   })
 }
@@ -102,7 +120,7 @@ test "a strip of 256 corners is divided for 8-bit indices" with scenarios {
   positions = List.filled_by(256, i => "v {i / 2} {i % 2} 0\n")
   squares = List.filled_by(127, i => "f {2 * i + 1} {2 * i + 3} {2 * i + 4} {2 * i + 2}\n")
   with_tool(() => {
-    expect pack_with((positions + squares).join(""), "--index-bits 8") == CommandResult {}
+    expect pack_text((positions + squares).join(""), "--index-bits 8") == CommandResult {}
     expect run_command("validate out")
       == CommandResult { stdout: "valid: 2 parts, 258 vertices, 254 triangles, 8-bit indices\n" }
   })
@@ -125,8 +143,7 @@ test "a pack that's refused leaves the files as they were" with scenarios {
 test "an infinity or a NaN is refused as Visual C++ prints it, too" with scenarios {
   line = each("v 0 0 1.#INF00", "vt -1.#IND00 -1.#IND00", "vn 0 0 1.#QNAN0")
   with_tool(() => {
-    write_file("in", one_face + line)
-    expect run_command("pack in -o out")
+    expect pack_text(one_face + line)
       == failed(1, "in:5: expected a number that fits a 32-bit float")
   })
 }
@@ -134,8 +151,7 @@ test "an infinity or a NaN is refused as Visual C++ prints it, too" with scenari
 test "a backslash after a line or a point can't hide the next statement" with scenarios {
   rest = each("l 1 2 \\\nf 3 2 1\n", "p 1 \\\nv 4 0 0\nv 5 0 0\nf 1 2 4\n")
   with_tool(() => {
-    write_file("in", one_face + rest)
-    expect run_command("pack in -o out")
+    expect pack_text(one_face + rest)
       == failed(1, "in:6: a line or a point can only list vertices, by number")
   })
 }
@@ -148,8 +164,7 @@ fn saddle(height: Str) -> Text {
 test "a sharply bent face is packed, with its corners in order" with scenarios {
   height = each("1", "2.7")
   with_tool(() => {
-    write_file("in", saddle(height))
-    expect run_command("pack in -o out") == CommandResult {}
+    expect pack_text(saddle(height)) == CommandResult {}
     expect run_command("print out") == CommandResult {
       stdout: """
         # 1 part, 4 vertices, 2 triangles, 16-bit indices
@@ -170,8 +185,8 @@ test "a sharply bent face is packed, with its corners in order" with scenarios {
 test "bent faces of two materials are packed" with scenarios {
   positions = "v 0 0 0\nv 0 1.5 1\nv 1 0 1\nv 1 1 0\nv 2 0 1\nv 2 1 0\n"
   with_tool(() => {
-    write_file("in", positions + "usemtl rock\nf 1 2 3 4\nusemtl grass\nf 4 3 5 6\n")
-    expect run_command("pack in -o out") == CommandResult {}
+    expect pack_text(positions + "usemtl rock\nf 1 2 3 4\nusemtl grass\nf 4 3 5 6\n")
+      == CommandResult {}
     expect run_command("validate out")
       == CommandResult { stdout: "valid: 2 parts, 8 vertices, 4 triangles, 16-bit indices\n" }
   })
@@ -181,20 +196,7 @@ test "a bent face with no clear direction, or a triangle against it, is refused"
   bow_tie = "v 0 0 0\nv 1 0 0\nv 0 1 0\nv 1 1 0.1\nf 1 2 3 4\n"
   dart = "v 0 0 0\nv 2 1 0.5\nv 4 0 0\nv 2 3 0\nf 1 2 3 4\n"
   model = each(saddle("2.75"), bow_tie, dart)
-  with_tool(() => {
-    write_file("in", model)
-    expect run_command("pack in -o out") == not_convex_at(5)
-  })
-}
-
-fn spoiled_at(line: Int) -> CommandResult {
-  harm = "rounding would spoil a triangle of this face"
-  failed(1, "in:{line}: {harm}, so move the model nearer the origin")
-}
-
-fn pack_text(model: Str) -> CommandResult {
-  write_file("in", model)
-  run_command("pack in -o out")
+  with_tool(() => { expect pack_text(model) == not_convex_at(5) })
 }
 
 const turned_over = "v 500000 5000000.2 0\nv 500001 5000000.3 0\nv 500002 5000000.7 0\nf 1 2 3\n"
@@ -414,15 +416,10 @@ test "at any distance, print keeps its short numbers just if they pack, and the 
       expect printed.lines().all(line => not line.starts_with("v ") or wanted.lines().has(line))
       expect pack_text(printed) == CommandResult {}
       expect read_file_bytes("out") == file
-      expect pack_concave(printed) == CommandResult {}
+      expect pack_text(printed, "--concave") == CommandResult {}
       expect read_file_bytes("out") == file
     }
   })
-}
-
-fn not_convex_at(line: Int) -> CommandResult {
-  harm = "cutting it would turn a triangle over"
-  failed(1, "in:{line}: this face isn't convex, and {harm}, so try --concave")
 }
 
 test "a large floor with a small notch is refused" with scenarios {
@@ -463,11 +460,6 @@ test "a face that winds around twice is packed as written, and so is a name's U+
   })
 }
 
-fn pack_concave(model: Str) -> CommandResult {
-  write_file("in", model)
-  run_command("pack in -o out --concave")
-}
-
 // An L-shaped floor, a wall with a window and a bent rock.
 const building =
   "v 2 0 0\nv 2 1 0\nv 1 1 0\nv 1 2 0\nv 0 2 0\nv 0 0 0\nusemtl floor\nf 1 2 3 4 5 6\n"
@@ -478,7 +470,7 @@ const building =
 test "a building needs --concave, and what it prints doesn't" with scenarios {
   with_tool(() => {
     expect pack_text(building) == not_convex_at(8)
-    expect pack_concave(building) == CommandResult {}
+    expect pack_text(building, "--concave") == CommandResult {}
     expect run_command("validate out")
       == CommandResult { stdout: "valid: 3 parts, 18 vertices, 14 triangles, 16-bit indices\n" }
 
@@ -492,7 +484,7 @@ test "a building needs --concave, and what it prints doesn't" with scenarios {
 fn packs_like(model: Str, plain: Str) -> Bool {
   expect pack_text(plain) == CommandResult {}
   wanted = read_file_bytes("out")
-  pack_concave(model) == CommandResult {} and read_file_bytes("out") == wanted
+  pack_text(model, "--concave") == CommandResult {} and read_file_bytes("out") == wanted
 }
 
 test "a recut face's triangles take its place, with their corners' attributes" with scenarios {
@@ -514,7 +506,7 @@ test "--concave refuses a crossing, a hole that runs the wrong way, and a face t
     each(crossed, no_direction, bent_dart, saddle("2.75"), squares + "f 2 3 4 1 5 6 7 8 5 1\n")
   with_tool(() => {
     line = model.count("\n")
-    expect pack_concave(model) == failed(1, "in:{line}: this face crosses itself or is too bent")
+    expect pack_text(model, "--concave") == cannot_recut_at(line)
     expect read_file("out") == "old"
   })
 }
@@ -531,12 +523,12 @@ test "a concave face is refused if its new cut is spoiled, but not if only its u
     with scenarios {
   dart = "v 500003 5000010 0\nv 500001 5000000.3 0\nv 500002 5000000.7 0\nv 500000 5000000.2 0\n"
   with_tool(() => {
-    expect pack_concave(dart + "f 1 2 3 4\n") == spoiled_at(5)
+    expect pack_text(dart + "f 1 2 3 4\n", "--concave") == spoiled_at(5)
 
     // Here rounding turns the fan's first triangle over, and the new cut leaves that one out.
     floor = dart + "v 500000 5000010 0\nf 4 2 3 1 5\n"
     expect pack_text(floor) == spoiled_at(6)
-    expect pack_concave(floor) == CommandResult {}
+    expect pack_text(floor, "--concave") == CommandResult {}
   })
 }
 
@@ -551,7 +543,7 @@ test "far from the origin, a house with a porch is refused as not convex" with s
   house = on_map([(0.0, 0.0), (12.0, 0.0), (12.0, 8.0)] + porch + [(0.0, 8.0)])
   with_tool(() => {
     expect pack_text(house) == not_convex_at(9)
-    expect pack_concave(house) == CommandResult {}
+    expect pack_text(house, "--concave") == CommandResult {}
   })
 }
 
@@ -577,7 +569,7 @@ test "a courtyard is refused even with --concave, if rounding closes the slot th
   slot_out = [(20.25, 15.2), (29.25, 15.2), (29.25, 30.0), (0.0, 30.0)]
   model = on_map(finely_drawn(slot_in[..] + courtyard + slot_out))
   with_tool(() => {
-    expect pack_concave(model) == failed(1, "in:357: this face crosses itself or is too bent")
+    expect pack_text(model, "--concave") == cannot_recut_at(357)
     expect pack_text(model) == not_convex_at(357)
   })
 }
@@ -591,7 +583,7 @@ test "a dent that the modeling tool's own rounding left is refused, or recut" wi
   model = on_map([(0.0, 0.0), (2.0, 0.5), (4.0, 0.5), (4.0, 4.0), (0.0, 4.0)])
   with_tool(() => {
     expect pack_text(model) == not_convex_at(6)
-    expect pack_concave(model) == CommandResult {}
+    expect pack_text(model, "--concave") == CommandResult {}
   })
 }
 
@@ -602,14 +594,13 @@ test "a large floor with a small hole needs --concave" with scenarios {
   model = floor_and_hole + "f 1 5 6 7 8 5 1 2 3 4\n"
   with_tool(() => {
     expect pack_text(model) == not_convex_at(9)
-    expect pack_concave(model) == CommandResult {}
+    expect pack_text(model, "--concave") == CommandResult {}
   })
 }
 
 test "--concave refuses a small hole that runs the wrong way" with scenarios {
   with_tool(() => {
-    expect pack_concave(floor_and_hole + "f 1 5 8 7 6 5 1 2 3 4\n")
-      == failed(1, "in:9: this face crosses itself or is too bent")
+    expect pack_text(floor_and_hole + "f 1 5 8 7 6 5 1 2 3 4\n", "--concave") == cannot_recut_at(9)
   })
 }
 
@@ -623,7 +614,7 @@ test "a square that packs without --concave packs with it, and no triangle is ba
     with scenarios {
   with_tool(() => {
     expect pack_text(divided_square) == CommandResult {}
-    expect pack_concave(divided_square) == CommandResult {}
+    expect pack_text(divided_square, "--concave") == CommandResult {}
     expect run_command("validate out")
       == CommandResult { stdout: "valid: 1 part, 6 vertices, 4 triangles, 16-bit indices\n" }
 
@@ -691,7 +682,7 @@ test "--concave finds a face spoiled just if its cut is, and it'd be refused wit
         if not packs_without { refusals.push((width, spoiled_at(model.count("\n")))) }
       }
 
-      outcome = pack_concave(model)
+      outcome = pack_text(model, "--concave")
       if refusals.max_by(each => each.0) is some((widest, _)) {
         expect refusals.has((widest, outcome))
         expect pack_text(model).exit_code == 1
@@ -702,16 +693,11 @@ test "--concave finds a face spoiled just if its cut is, and it'd be refused wit
   })
 }
 
-fn pack_with(model: Str, options: Str) -> CommandResult {
-  write_file("in", model)
-  run_command("pack in -o out {options}")
-}
-
 test "a door in millimeters is packed in meters" with scenarios {
   positions = "v 0 0 40\nv 900 0 40\nv 900 2100 40\nv 0 2100 40\n"
   door = positions + "vt 0 0\nvt 1 0\nvt 1 2\nvt 0 2\nvn 0 0 2\nf 1/1/1 2/2/1 3/3/1 4/4/1\n"
   with_tool(() => {
-    expect pack_with(door, "--scale 0.001") == CommandResult {}
+    expect pack_text(door, "--scale 0.001") == CommandResult {}
     expect run_command("print out") == CommandResult {
       stdout: """
         # 1 part, 4 vertices, 2 triangles, 16-bit indices
@@ -740,7 +726,7 @@ test "a door in millimeters is packed in meters" with scenarios {
 test "--scale takes a factor for each axis, and works with the other options" with scenarios {
   model = "v 4 0 0\nv 0 3 0\nv 0 3 1\nvn 3 4 0\nvn 0 0 0\nf 1//1 2//1 3//2\n"
   with_tool(() => {
-    expect pack_with(model, "--scale -9,16,-1 --index-bits 8 --concave") == CommandResult {}
+    expect pack_text(model, "--scale -9,16,-1 --index-bits 8 --concave") == CommandResult {}
     expect run_command("print out") == CommandResult {
       stdout: """
         # 1 part, 3 vertices, 1 triangle, 8-bit indices
@@ -764,7 +750,7 @@ test "a mirrored square's triangles are reversed, and keep their texture coordin
   positions = "v 0 0 0\nv 1 0 0\nv 1 2 0\nv 0 2 0\n"
   square = positions + "vt 0 0\nvt 1 0\nvt 1 1\nvt 0 1\nf 1/1 2/2 3/3 4/4\n"
   with_tool(() => {
-    expect pack_with(square, "--scale -1,1,1") == CommandResult {}
+    expect pack_text(square, "--scale -1,1,1") == CommandResult {}
     expect run_command("print out") == CommandResult {
       stdout: """
         # 1 part, 4 vertices, 2 triangles, 16-bit indices
@@ -789,11 +775,11 @@ test "a mirrored square's triangles are reversed, and keep their texture coordin
 test "a wrong scale exits with 2, and a position that grows too large with 1" with scenarios {
   with_tool(() => {
     for wrong in ["1,0,1", "2,2", "-1e10", "half"] {
-      outcome = pack_with(one_face, "--scale {wrong}")
+      outcome = pack_text(one_face, "--scale {wrong}")
       expect outcome.exit_code == 2 and outcome.stdout == "" and outcome.stderr.contains("--scale")
     }
 
-    expect pack_with("v 0 0 0\nv 1e38 0 0\nv 0 1 0\nf 1 2 3\n", "--scale 10")
+    expect pack_text("v 0 0 0\nv 1e38 0 0\nv 0 1 0\nf 1 2 3\n", "--scale 10")
       == failed(1, "in:2: once it's scaled, a number here is too large for a 32-bit float")
     expect read_file("out") == "old"
   })
@@ -810,7 +796,7 @@ test "an option that's given twice exits with 2, is named, and writes nothing" w
   )
 
   with_tool(() => {
-    outcome = pack_with(door, options)
+    outcome = pack_text(door, options)
     expect outcome.exit_code == 2 and outcome.stdout == ""
     expect outcome.stderr.contains("{name} was given twice")
     expect read_file("out") == "old" and read_file("other") is none
@@ -819,14 +805,14 @@ test "an option that's given twice exits with 2, is named, and writes nothing" w
 
 test "a repeated --concave is the same as one" with scenarios {
   with_tool(() => {
-    expect pack_with(building, "--concave --concave") == CommandResult {}
+    expect pack_text(building, "--concave --concave") == CommandResult {}
   })
 }
 
 // What pack says, and the file that it leaves in place of an empty one.
 fn result_of(model: Str, options: Str) -> (CommandResult, List<u8>?) {
   write_file("out", "")
-  (pack_with(model, options), read_file_bytes("out"))
+  (pack_text(model, options), read_file_bytes("out"))
 }
 
 test "--scale 1 gives the same bytes, or the same refusal, as no --scale" with scenarios {
@@ -844,11 +830,11 @@ test "--scale 1 gives the same bytes, or the same refusal, as no --scale" with s
 test "rounding is judged on the products" with scenarios {
   exact = triangle_of("0 0 16777215", "1 0 16777215", "0 0 16777216")
   with_tool(() => {
-    expect pack_with(turned_over, "--scale -2,2,2") == spoiled_at(4)
-    expect pack_with(exact, "--scale 1,1,2") == CommandResult {}
+    expect pack_text(turned_over, "--scale -2,2,2") == spoiled_at(4)
+    expect pack_text(exact, "--scale 1,1,2") == CommandResult {}
 
     // Both heights are then nearest to 16,777,216.
-    expect pack_with(exact, "--scale 1,1,1.00000005") == spoiled_at(4)
+    expect pack_text(exact, "--scale 1,1,1.00000005") == spoiled_at(4)
   })
 }
 
@@ -880,15 +866,14 @@ test "a scaled model is packed or refused like one that's written with the produ
 
 test "a bent face is judged as it's stretched" with scenarios {
   with_tool(() => {
-    expect pack_with(saddle("2.75"), "--scale 1,1,0.5") == CommandResult {}
-    expect pack_with(building, "--concave --scale -0.3,0.1,0.7")
-      == failed(1, "in:22: this face crosses itself or is too bent")
+    expect pack_text(saddle("2.75"), "--scale 1,1,0.5") == CommandResult {}
+    expect pack_text(building, "--concave --scale -0.3,0.1,0.7") == cannot_recut_at(22)
   })
 }
 
 test "what's printed of a mirrored building packs to the same file" with scenarios {
   with_tool(() => {
-    expect pack_with(building, "--concave --scale -0.3,0.7,0.1") == CommandResult {}
+    expect pack_text(building, "--concave --scale -0.3,0.7,0.1") == CommandResult {}
     file = read_file_bytes("out")
     expect pack_text(run_command("print out").stdout) == CommandResult {}
     expect read_file_bytes("out") == file
@@ -913,8 +898,7 @@ test "validate counts what a good file holds, and says where a bad one is wrong"
 
 test "bounds covers the faces, and not a position that none of them uses" with scenarios {
   with_tool(() => {
-    write_file("in", concat([crate, "v 99 99 99\n"]))
-    expect run_command("pack in -o out") == CommandResult {}
+    expect pack_text(crate.utf8_lossy() + "v 99 99 99\n") == CommandResult {}
     expect run_command("bounds out") == CommandResult { stdout: "min -1 0 -1\nmax 1 1.5 1\n" }
     expect run_command("bounds in") == failed(1, "in: byte 0: this isn't a packed mesh")
   })
