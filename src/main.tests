@@ -1,15 +1,15 @@
 // These tests run the real main on a simulated machine.
-import arrays
 import random
 import server/scenarios {
   CommandResult, check_all_or_nothing, read_file, read_file_bytes, run_command, write_file,
 }
 import ./convexity_model { is_refused, size_of }
 import ./cuts { Piece }
-import ./exact { Vector, dot, minus, normal }
+import ./exact { Vector, minus }
 import ./faces { recut }
 import ./flat_judge { Spot, usual_cut }
-import ./obj_text { face_text }
+import ./obj_text { building, face_text, on_map, saddle, triangle_of, turned_over }
+import ./rounding_model { Place, is_spoiled, rounded, widest_spoiled }
 import ./samples { numbered, packed, triangle, triangles_of, with_one_layout, xyz }
 import ./shapes { Placed, with_halved_sides }
 import ./vertex { Triangle, Vertex }
@@ -156,11 +156,6 @@ test "a backslash after a line or a point can't hide the next statement" with sc
   })
 }
 
-// A square of a height map, with two opposite corners raised.
-fn saddle(height: Str) -> Text {
-  "v 0 0 0\nv 1 0 {height}\nv 1 1 0\nv 0 1 {height}\nf 1 2 3 4\n"
-}
-
 test "a sharply bent face is packed, with its corners in order" with scenarios {
   height = each("1", "2.7")
   with_tool(() => {
@@ -199,8 +194,6 @@ test "a bent face with no clear direction, or a triangle against it, is refused"
   with_tool(() => { expect pack_text(model) == not_convex_at(5) })
 }
 
-const turned_over = "v 500000 5000000.2 0\nv 500001 5000000.3 0\nv 500002 5000000.7 0\nf 1 2 3\n"
-
 test "a model in map coordinates is refused if rounding spoils a triangle" with scenarios {
   site = "v 500000 5000000 0\nv 500010 5000000 0\nv 500000 5000010 0\nv 500000 5000000.2 0.05\n"
   coarse = "v 500000.01 5000000.2 0\nv 500010.01 5000000.3 0\nv 500000.01 5000010.7 1\nf 1 2 3\n"
@@ -215,31 +208,6 @@ test "a model in map coordinates is refused if rounding spoils a triangle" with 
 test "a triangle that's too thin to see is kept, though rounding turns it over" with scenarios {
   model = "v 0 100.000003 0\nv 1 100.000004 0\nv 2 100.000011 0\nf 1 2 3\nv 0 0 0\nf 4 3 1\n"
   with_tool(() => { expect pack_text(model) == CommandResult {} })
-}
-
-// A model of README.md's rule for spoiled triangles, in exact integers. They count eighths.
-fn is_spoiled(written: [Vector], stored: [Vector], model_size: i128) -> Bool {
-  (was, now) = (normal(written[0], written[1], written[2]), normal(stored[0], stored[1], stored[2]))
-  facing = dot(was, now)
-  is_turned = facing <= 0 or 2 * facing * facing < dot(was, was) * dot(now, now)
-  sides = List.filled_by(3, i => minus(written[i], written[(i + 1) % 3]))
-  is_turned and sides.all(side => {
-    dot(was, was) * 1_000_000_000_000 > model_size * model_size * dot(side, side)
-  })
-}
-
-// Where a model lies along an axis. From 2^23 on, 32-bit floats only hold whole numbers.
-table Place    | start: F64   | step: F64 {
-  near         | 0.0          | 0.125
-  far          | 8_388_608.0  | 0.125
-  far_negative | -8_388_608.0 | -0.125
-}
-
-fn rounded(point: [Int], places: [Place]) -> Vector {
-  arrays.map([0, 1, 2], axis => {
-    at = point[axis]
-    if places[axis] is :near { at } else { (at + 3 + at / 8 % 2) / 8 * 8 }  // Ties go to even.
-  })
 }
 
 fn position_line(point: [Int], places: [Place]) -> Text {
@@ -300,8 +268,6 @@ test "rounding never refuses a model whose bounds hold the origin" (seed: u32) w
 
   with_tool(() => { expect pack_text(model) == CommandResult {} })
 }
-
-fn triangle_of(a: Str, b: Str, c: Str) -> Text { "v {a}\nv {b}\nv {c}\nf -3 -2 -1\n" }
 
 test "rounding may turn a triangle by 45°, and no more" with scenarios {
   (a, b) = ("0 0 8388608", "0.3125 0 8388608.1875")
@@ -460,13 +426,6 @@ test "a face that winds around twice is packed as written, and so is a name's U+
   })
 }
 
-// An L-shaped floor, a wall with a window and a bent rock.
-const building =
-  "v 2 0 0\nv 2 1 0\nv 1 1 0\nv 1 2 0\nv 0 2 0\nv 0 0 0\nusemtl floor\nf 1 2 3 4 5 6\n"
-    + "v 2 0 3\nv 0 0 3\nv 0.5 0 1\nv 0.5 0 2\nv 1.5 0 2\nv 1.5 0 1\n"
-    + "usemtl wall\nf 6 1 7 8 6 9 10 11 12 9\n"
-    + "v 5 0 0\nv 6 0 1\nv 6 1 0\nv 5 1 3\nusemtl rock\nf 13 14 15 16\n"
-
 test "a building needs --concave, and what it prints doesn't" with scenarios {
   with_tool(() => {
     expect pack_text(building) == not_convex_at(8)
@@ -530,12 +489,6 @@ test "a concave face is refused if its new cut is spoiled, but not if only its u
     expect pack_text(floor) == spoiled_at(6)
     expect pack_text(floor, "--concave") == CommandResult {}
   })
-}
-
-// One flat face, whose corners are given in meters from (500000, 5000000).
-fn on_map(corners: [(F64, F64)]) -> Text {
-  positions = corners.map(((x, y)) => "v {(5e5 + x).to_fixed(6)} {(5e6 + y).to_fixed(6)} 0\n")
-  positions.join("") + "f {List.filled_by(corners.size, i => "{i + 1}").join(" ")}\n"
 }
 
 test "far from the origin, a house with a porch is refused as not convex" with scenarios {
@@ -632,24 +585,6 @@ fn new_cut(face: Placed) -> List<Piece>? {
   corners = face.stored.map(((x, y)) => Vertex { position: xyz(0.0, F32(x) / 8.0, F32(y) / 8.0) })
   recut(corners)
 }
-
-// The square of the width of a cut's widest spoiled triangle, or none if it has none.
-fn widest_spoiled(face: Placed, cut: [Piece], model_size: Int) -> F64? {
-  widths = cut.filter_map(at => {
-    written = [at.a, at.b, at.c].map(i => in_space(face.written[i]))
-    stored = [at.a, at.b, at.c].map(i => in_space(face.stored[i]))
-    if not is_spoiled(written, stored, model_size) { return none }
-
-    sides = List.filled_by(3, i => minus(written[i], written[(i + 1) % 3]))
-    longest = try sides.map(side => dot(side, side)).max()
-    area = normal(written[0], written[1], written[2])
-    F64(dot(area, area)) / F64(longest)
-  })
-
-  widths.max_by(width => width)
-}
-
-fn in_space(spot: Spot) -> Vector { [0, spot.0, spot.1] }
 
 // Few faces have a new cut that rounding could spoil, so this has several tries at finding one.
 fn face_at_risk(edit rng: random.Rng, start: Spot) -> Placed {
