@@ -8,16 +8,16 @@ import ./cuts { Piece }
 import ./exact { Vector, minus }
 import ./faces { recut }
 import ./flat_judge { Spot, usual_cut }
-import ./obj_text { building, face_text, on_map, saddle, triangle_of, turned_over }
+import ./obj_text { building, face_text, saddle, triangle_of, turned_over }
 import ./rounding_model { Place, is_spoiled, rounded, widest_spoiled }
 import ./samples { numbered, packed, triangle, triangles_of, with_one_layout, xyz }
 import ./shapes { Placed, with_halved_sides }
 import ./vertex { Triangle, Vertex }
 
-const crate: [u8] = embed "../examples/crate.obj"
-const one_face = "v 1 0 0\nv 2 0 0\nv 3 0 0\nf 1 2 3\n"
+pub const crate: [u8] = embed "../examples/crate.obj"
+pub const one_face = "v 1 0 0\nv 2 0 0\nv 3 0 0\nf 1 2 3\n"
 
-fn with_tool(scene: fn()) {
+pub fn with_tool(scene: fn()) {
   scenarios.run(main, autostart: false, files: [("one.obj", one_face), ("out", "old")], () => {
     write_file("crate.obj", crate)
     scene()
@@ -25,25 +25,25 @@ fn with_tool(scene: fn()) {
 }
 
 // Packs the model from the file `in` to the file `out`.
-fn pack_text(model: Str, options: Str = "") -> CommandResult {
+pub fn pack_text(model: Str, options: Str = "") -> CommandResult {
   write_file("in", model)
   run_command("pack in -o out {options}")
 }
 
-fn failed(exit_code: u8, message: Str) -> CommandResult {
+pub fn failed(exit_code: u8, message: Str) -> CommandResult {
   CommandResult { exit_code, stderr: "meshpack: {message}\n" }
 }
 
-fn not_convex_at(line: Int) -> CommandResult {
+pub fn not_convex_at(line: Int) -> CommandResult {
   harm = "cutting it would turn a triangle over"
   failed(1, "in:{line}: this face isn't convex, and {harm}, so try --concave")
 }
 
-fn cannot_recut_at(line: Int) -> CommandResult {
+pub fn cannot_recut_at(line: Int) -> CommandResult {
   failed(1, "in:{line}: this face crosses itself or is too bent")
 }
 
-fn spoiled_at(line: Int) -> CommandResult {
+pub fn spoiled_at(line: Int) -> CommandResult {
   harm = "rounding would spoil a triangle of this face"
   failed(1, "in:{line}: {harm}, so move the model nearer the origin")
 }
@@ -154,44 +154,6 @@ test "a backslash after a line or a point can't hide the next statement" with sc
     expect pack_text(one_face + rest)
       == failed(1, "in:6: a line or a point can only list vertices, by number")
   })
-}
-
-test "a sharply bent face is packed, with its corners in order" with scenarios {
-  height = each("1", "2.7")
-  with_tool(() => {
-    expect pack_text(saddle(height)) == CommandResult {}
-    expect run_command("print out") == CommandResult {
-      stdout: """
-        # 1 part, 4 vertices, 2 triangles, 16-bit indices
-
-        o part_1
-        v 0 0 0
-        v 1 0 {height}
-        v 1 1 0
-        v 0 1 {height}
-        f 1 2 3
-        f 1 3 4
-
-        """,
-    }
-  })
-}
-
-test "bent faces of two materials are packed" with scenarios {
-  positions = "v 0 0 0\nv 0 1.5 1\nv 1 0 1\nv 1 1 0\nv 2 0 1\nv 2 1 0\n"
-  with_tool(() => {
-    expect pack_text(positions + "usemtl rock\nf 1 2 3 4\nusemtl grass\nf 4 3 5 6\n")
-      == CommandResult {}
-    expect run_command("validate out")
-      == CommandResult { stdout: "valid: 2 parts, 8 vertices, 4 triangles, 16-bit indices\n" }
-  })
-}
-
-test "a bent face with no clear direction, or a triangle against it, is refused" with scenarios {
-  bow_tie = "v 0 0 0\nv 1 0 0\nv 0 1 0\nv 1 1 0.1\nf 1 2 3 4\n"
-  dart = "v 0 0 0\nv 2 1 0.5\nv 4 0 0\nv 2 3 0\nf 1 2 3 4\n"
-  model = each(saddle("2.75"), bow_tie, dart)
-  with_tool(() => { expect pack_text(model) == not_convex_at(5) })
 }
 
 test "a model in map coordinates is refused if rounding spoils a triangle" with scenarios {
@@ -388,96 +350,6 @@ test "at any distance, print keeps its short numbers just if they pack, and the 
   })
 }
 
-test "a large floor with a small notch is refused" with scenarios {
-  notch = "v 0 0 0\nv 1 0 0\nv 1 1 0\nv 2 1 0\nv 2 0 0\n"
-  floor = notch + "v 100 0 0\nv 100 100 0\nv 0 100 0\nf 1 2 3 4 5 6 7 8\n"
-  with_tool(() => { expect pack_text(floor) == not_convex_at(9) })
-}
-
-test "a face whose corners are in a line, to six decimals, is cut as usual" with scenarios {
-  last = each("2.5 0.833333", "0.25 0.083333")
-  positions = "v 0 0 0\nv 1 0.333333 0\nv 3 1 0\nv {last} 0\n"
-  heading = "# 1 part, 4 vertices, 2 triangles, 16-bit indices\n\no part_1\n"
-  wider = "v 0 0 0\nv 1 0.332 0\nv 3 1 0\nv 2.5 0.832 0\n"
-  with_tool(() => {
-    expect pack_text(positions + "f 1 2 3 4\n") == CommandResult {}
-    expect run_command("print out")
-      == CommandResult { stdout: heading + positions + "f 1 2 3\nf 1 3 4\n" }
-    expect pack_text(wider + "f 1 2 3 4\n") == not_convex_at(5)
-  })
-}
-
-test "a face is refused if its thin triangles add up to some area" with scenarios {
-  start = "v 0 0 0\nv 10000 0 0\nv 10000 0.875 0\nf 1 2"
-  with_tool(() => {
-    expect pack_text(start + " 3 2".repeat(11)) == CommandResult {}
-    expect pack_text(start + " 3 2".repeat(12)) == not_convex_at(4)
-  })
-}
-
-test "a face that winds around twice is packed as written, and so is a name's U+009B"
-    with scenarios {
-  square = "v 0 0 0\nv 1 0 0\nv 1 1 0\nv 0 1 0\n"
-  triangles = "f 1 2 3\nf 1 3 4\nf 1 4 1\nf 1 1 2\nf 1 2 3\nf 1 3 4\n"
-  material = "usemtl a\u{9b}b\n"
-  with_tool(() => {
-    expect pack_text(square + material + "f 1 2 3 4 1 2 3 4\n") == CommandResult {}
-    expect run_command("print out").stdout.ends_with("{material}\no part_1\n{square}{triangles}")
-  })
-}
-
-test "a building needs --concave, and what it prints doesn't" with scenarios {
-  with_tool(() => {
-    expect pack_text(building) == not_convex_at(8)
-    expect pack_text(building, "--concave") == CommandResult {}
-    expect run_command("validate out")
-      == CommandResult { stdout: "valid: 3 parts, 18 vertices, 14 triangles, 16-bit indices\n" }
-
-    file = read_file_bytes("out")
-    expect pack_text(run_command("print out").stdout) == CommandResult {}
-    expect read_file_bytes("out") == file
-  })
-}
-
-// Whether the first model, with --concave, gives the file that the second does without.
-fn packs_like(model: Str, plain: Str) -> Bool {
-  expect pack_text(plain) == CommandResult {}
-  wanted = read_file_bytes("out")
-  pack_text(model, "--concave") == CommandResult {} and read_file_bytes("out") == wanted
-}
-
-test "a recut face's triangles take its place, with their corners' attributes" with scenarios {
-  start = "v 0 0 0\nv 2 1 0\nv 4 0 0\nv 2 3 0\nvt 1\nvt 2\nvt 3\nvt 4\nf 4/4 4/1 4/2\n"
-  (dart, halves) = ("f 1/1 2/2 3/3 4/4\n", "f 4/4 1/1 2/2\nf 4/4 2/2 3/3\n")
-  end = "f 3/3 3/1 3/2\n"
-  with_tool(() => {
-    expect packs_like(start + dart + end, plain: start + halves + end)
-  })
-}
-
-test "--concave refuses a crossing, a hole that runs the wrong way, and a face that's too bent"
-    with scenarios {
-  crossed = "v 0 0 0\nv 4 0 0\nv 1 3 0\nv 2 3 0\nf 1 2 3 4\n"
-  no_direction = "v 0 0 0\nv 1 0 0\nv 0 1 0\nv 1 1 0\nf 1 2 3 4\n"
-  bent_dart = "v -1 -1 4\nv 0 0 0\nv 1 -1 4\nv 0 1 0\nf 1 2 3 4\n"
-  squares = "v 0 0 0\nv 4 0 0\nv 4 4 0\nv 0 4 0\nv 1 1 0\nv 3 1 0\nv 3 3 0\nv 1 3 0\n"
-  model =
-    each(crossed, no_direction, bent_dart, saddle("2.75"), squares + "f 2 3 4 1 5 6 7 8 5 1\n")
-  with_tool(() => {
-    line = model.count("\n")
-    expect pack_text(model, "--concave") == cannot_recut_at(line)
-    expect read_file("out") == "old"
-  })
-}
-
-test "a face that isn't recut packs as it does without --concave" with scenarios {
-  tiny_loop = "v 0 0 0\nv 2 1 0\nv 1 1 0\nv 3 0 0\nv 999 0 0\nv 0 999 0\nf 1 2 3 4 5 6\n"
-  twice_around = "v 0 0 0\nv 1 0 0\nv 1 1 0\nf 1 2 3 1 2 3\n"
-  in_a_line = "v 0 0 0\nv 1 0.333333 0\nv 3 1 0\nv 0.25 0.083333 0\nf 1 2 3 4\n"
-  model = each(crate.utf8_lossy(), saddle("2.7"), tiny_loop, twice_around, in_a_line)
-  with_tool(() => { expect packs_like(model, plain: model) })
-}
-
 test "a concave face is refused if its new cut is spoiled, but not if only its usual one is"
     with scenarios {
   dart = "v 500003 5000010 0\nv 500001 5000000.3 0\nv 500002 5000000.7 0\nv 500000 5000000.2 0\n"
@@ -488,72 +360,6 @@ test "a concave face is refused if its new cut is spoiled, but not if only its u
     floor = dart + "v 500000 5000010 0\nf 4 2 3 1 5\n"
     expect pack_text(floor) == spoiled_at(6)
     expect pack_text(floor, "--concave") == CommandResult {}
-  })
-}
-
-test "far from the origin, a house with a porch is refused as not convex" with scenarios {
-  porch = [(7.0, 8.0), (7.0, 7.0), (5.0, 7.0), (5.0, 8.0)]
-  house = on_map([(0.0, 0.0), (12.0, 0.0), (12.0, 8.0)] + porch + [(0.0, 8.0)])
-  with_tool(() => {
-    expect pack_text(house) == not_convex_at(9)
-    expect pack_text(house, "--concave") == CommandResult {}
-  })
-}
-
-// The same outline, with a corner about every half meter.
-fn finely_drawn(corners: [(F64, F64)]) -> List<(F64, F64)> {
-  var drawn = List<(F64, F64)>()
-  for i, (x, y) in corners {
-    next = corners[(i + 1) % corners.size]
-    (across, up) = (next.0 - x, next.1 - y)
-    steps = (2.0 * (across.abs() + up.abs()) - 0.5).ceil()
-    for step in 0..(steps.to_int() else panic("it's finite")) {
-      drawn.push((x + across * F64(step) / steps, y + up * F64(step) / steps))
-    }
-  }
-
-  drawn
-}
-
-test "a courtyard is refused even with --concave, if rounding closes the slot that leads to it"
-    with scenarios {
-  slot_in = [(0.0, 0.0), (30.0, 0.0), (30.0, 15.0), (20.0, 15.0)]
-  courtyard = [(20.0, 10.0), (10.0, 10.0), (10.0, 20.0), (20.25, 20.0)]
-  slot_out = [(20.25, 15.2), (29.25, 15.2), (29.25, 30.0), (0.0, 30.0)]
-  model = on_map(finely_drawn(slot_in[..] + courtyard + slot_out))
-  with_tool(() => {
-    expect pack_text(model, "--concave") == cannot_recut_at(357)
-    expect pack_text(model) == not_convex_at(357)
-  })
-}
-
-test "a convex face that only rounding dents is packed" with scenarios {
-  model = on_map([(0.0, 0.0), (2.0, 0.3), (4.0, 0.6), (4.0, 4.0), (0.0, 4.0)])
-  with_tool(() => { expect pack_text(model) == CommandResult {} })
-}
-
-test "a dent that the modeling tool's own rounding left is refused, or recut" with scenarios {
-  model = on_map([(0.0, 0.0), (2.0, 0.5), (4.0, 0.5), (4.0, 4.0), (0.0, 4.0)])
-  with_tool(() => {
-    expect pack_text(model) == not_convex_at(6)
-    expect pack_text(model, "--concave") == CommandResult {}
-  })
-}
-
-const floor_and_hole = "v 0 0 0\nv 1000 0 0\nv 1000 1000 0\nv 0 1000 0\n"
-  + "v 500 400 0\nv 500 401 0\nv 501 401 0\nv 501 400 0\n"
-
-test "a large floor with a small hole needs --concave" with scenarios {
-  model = floor_and_hole + "f 1 5 6 7 8 5 1 2 3 4\n"
-  with_tool(() => {
-    expect pack_text(model) == not_convex_at(9)
-    expect pack_text(model, "--concave") == CommandResult {}
-  })
-}
-
-test "--concave refuses a small hole that runs the wrong way" with scenarios {
-  with_tool(() => {
-    expect pack_text(floor_and_hole + "f 1 5 8 7 6 5 1 2 3 4\n", "--concave") == cannot_recut_at(9)
   })
 }
 
