@@ -1,5 +1,5 @@
 import math { tau }
-import ./convexity_model { exact_fan, is_accepted, returns_to_a_spot }
+import ./convexity_model { accepts_bent, exact_fan, returns_to_a_spot }
 import ./points {
   corners_at, dented_square, flat, in_space, laid_out, notched_floor, on_slope, planes,
 }
@@ -125,7 +125,7 @@ test "a bent face folds just if the rule refuses it, wherever it is" (faces: Lis
   start = each(0, 8_388_608)
   for corners in faces {
     points = corners.map(at => vec3(F64(start + at[0]), F64(start + at[1]), F64(start + at[2])))
-    expect folds(points) == not is_accepted(corners)
+    expect folds(points) == not accepts_bent(corners)
   }
 }
 

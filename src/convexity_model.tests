@@ -4,7 +4,7 @@ import ./exact { Vector, dot, fan_normals, sum_of }
 import ./flat_judge { Spot }
 import ./shapes { Placed, TinyFace }
 
-pub fn is_refused(face: Placed) -> Bool {
+pub fn refuses_flat(face: Placed) -> Bool {
   is_too_concave(face.written) and is_too_concave(face.stored)
 }
 
@@ -71,7 +71,7 @@ pub fn size_of(spots: [Spot]) -> Int {
 fn fixed_length(v: Vector) -> Int { (Int(dot(v, v)) << 48).isqrt() }
 
 // README.md's tests for a bent face, where no triangle is a sliver.
-pub fn is_accepted(corners: TinyFace) -> Bool {
+pub fn accepts_bent(corners: TinyFace) -> Bool {
   normals = fan_normals(corners.map(at => arrays.map(at, line => Int(line))))
   largest = normals.max_by(normal => dot(normal, normal)) else panic("it isn't empty")
   direction = sum_of(normals)

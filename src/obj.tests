@@ -1,5 +1,5 @@
 import random
-import ./convexity_model { is_refused }
+import ./convexity_model { refuses_flat }
 import ./obj_text { face_text }
 import ./samples { numbered, triangle, uv, xyz }
 import ./shapes { Placed, anywhere, restarted, with_divided_sides }
@@ -172,7 +172,7 @@ test "a face that can't be cut without turning a triangle over is refused" {
 fn expect_refused_just_if_too_concave(face: Placed, plane: Int) {
   model = face_text(face, plane)
   line = face.written.size + 1
-  if not is_refused(face) {
+  if not refuses_flat(face) {
     expect read_all(model).size == face.written.size - 2
     expect read_all(model, Options { may_recut: true }).size == face.written.size - 2
     return

@@ -1,7 +1,7 @@
 // Which models `pack` refuses for a spoiled triangle, without `--concave` and with it.
 import random
 import server/scenarios { CommandResult, read_file, read_file_bytes, run_command }
-import ./convexity_model { is_refused, size_of }
+import ./convexity_model { refuses_flat, size_of }
 import ./cuts { Piece }
 import ./decoder
 import ./exact { Vector, minus }
@@ -192,13 +192,13 @@ test "--concave finds a face spoiled just if its cut is, and it'd be refused wit
 
       // A face that's only a point can make the model so large that some triangles don't show.
       outlier = Placed.at(start, List.filled(3, (rng.below(1 << rng.between(12, 22)), 0)))
-      faces = drawn.filter(face => not is_refused(face) or new_cut(face) is not none) + [outlier]
+      faces = drawn.filter(face => not refuses_flat(face) or new_cut(face) is not none) + [outlier]
       size = size_of(faces.flat_map(face => face.stored))
       var model = "", refusals = List<(F64, CommandResult)>()
       for face in faces {
         model.add(face_text(face, plane: 0))
         usual = usual_cut(face.stored)
-        packs_without = not is_refused(face) and widest_spoiled(face, usual, size) is none
+        packs_without = not refuses_flat(face) and widest_spoiled(face, usual, size) is none
         width = widest_spoiled(face, new_cut(face) else usual, size) else continue
         if not packs_without { refusals.push((width, spoiled_at(model.count("\n")))) }
       }
