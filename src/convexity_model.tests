@@ -1,6 +1,5 @@
 // A model of README.md's rules for concave and bent faces, in exact integers.
-import arrays
-import ./exact { Vector, dot, fan_normals, sum_of }
+import ./exact { Vector, dot, fan_normals, sum_of, times }
 import ./flat_judge { Spot }
 import ./shapes { Placed, TinyFace }
 
@@ -72,11 +71,10 @@ fn fixed_length(v: Vector) -> Int { (Int(dot(v, v)) << 48).isqrt() }
 
 // README.md's tests for a bent face, where no triangle is a sliver.
 pub fn accepts_bent(corners: TinyFace) -> Bool {
-  normals = fan_normals(corners.map(at => arrays.map(at, line => Int(line))))
+  normals = fan_normals(corners.map(at => [Int(at[0]), Int(at[1]), Int(at[2])]))
   largest = normals.max_by(normal => dot(normal, normal)) else panic("it isn't empty")
   direction = sum_of(normals)
-  is_clear = fixed_length(arrays.map(direction, part => 4 * part))
-    >= normals.sum(normal => fixed_length(normal))
+  is_clear = fixed_length(times(direction, 4)) >= normals.sum(normal => fixed_length(normal))
   (is_clear and normals.all(normal => dot(normal, direction) >= 0))
     or normals.all(normal => dot(normal, largest) >= 0)
 }

@@ -19,3 +19,5 @@ pub fn fan_normals(corners: [Vector]) -> List<Vector> {
 pub fn sum_of(vectors: [Vector]) -> Vector {
   [vectors.sum(each => each[0]), vectors.sum(each => each[1]), vectors.sum(each => each[2])]
 }
+
+pub fn times(v: Vector, factor: Int) -> Vector { [v[0] * factor, v[1] * factor, v[2] * factor] }

@@ -1,10 +1,9 @@
-import arrays
 import ./exact { cross, dot, fan_normals, minus, normal, sum_of }
 import ./samples { xyz }
 import ./shapes { CubeFace }
 
 test "corners are seen along the face's direction, at any scale" (drawn: CubeFace) {
-  face = drawn.map(at => arrays.map(at, line => Int(line)))
+  face = drawn.map(at => [Int(at[0]), Int(at[1]), Int(at[2])])
   scale = F32(2).powi(each(-120, 0, 120))
   direction = sum_of(fan_normals(face))
   found =

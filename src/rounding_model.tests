@@ -1,5 +1,4 @@
 // A model of README.md's rule for spoiled triangles, in exact integers. They count eighths.
-import arrays
 import ./cuts { Piece }
 import ./exact { Vector, dot, minus, normal }
 import ./flat_judge { Spot }
@@ -40,9 +39,10 @@ pub table Place | start: F64   | step: F64 {
   far_negative  | -8_388_608.0 | -0.125
 }
 
-pub fn rounded(point: [Int], places: [Place]) -> Vector {
-  arrays.map([0, 1, 2], axis => {
-    at = point[axis]
-    if places[axis] is :near { at } else { (at + 3 + at / 8 % 2) / 8 * 8 }  // Ties go to even.
-  })
+pub fn rounded(point: Vector, places: [Place]) -> Vector {
+  [stored_at(places[0], point[0]), stored_at(places[1], point[1]), stored_at(places[2], point[2])]
+}
+
+fn stored_at(place: Place, at: Int) -> Int {
+  if place is :near { at } else { (at + 3 + at / 8 % 2) / 8 * 8 }  // Ties go to even.
 }
