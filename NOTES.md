@@ -48,21 +48,15 @@
 - A material's name is the rest of its line, byte for byte, even if that has a `#`. Faces before any
   `usemtl`, or after one with no name, have no material.
 - Names stay bytes, in any encoding. So a control character outside ASCII is kept, and `print` writes it.
-- Lines end with LF or CR LF, though the last needs no ending, and gets no warning. A UTF-8 byte-order
-  mark at the start is skipped.
+- Lines end with LF or CR LF. A UTF-8 byte-order mark at the start is skipped.
 - A backslash continues only `v`, `vt`, `vn`, `f`, `l` and `p`.
 - In README.md's limits on bent and concave faces, areas are as seen along the direction that the
   triangles are compared with, but widths are their own. If two triangles are the largest, the earlier
   one counts.
-- A face that winds around twice, with no triangle turned over, is packed as written, even with
-  `--concave`.
 - With `--concave`, whether a triangle faces backward and whether an outline touches itself are judged
   exactly, on the stored positions. A triangle at right angles to the face's direction isn't backward.
 - In a recut face, each position that's repeated straight away gives one triangle of no area. The last
   corner of the run is the one whose normal and texture coordinate show.
-- A face that `--concave` refuses gets one message, whether it crosses itself or is too bent.
-- A face that's refused by the rule of the quarter, though none of its usual triangles faces backward, is
-  refused with `--concave` too. A unit square with two opposite corners raised by 2.75 is one.
 - Repeated triangles and those that are written with no area are kept. Positions that no face uses are
   dropped, and don't count toward the bounds or the model's size. A model with no faces is refused.
 - Of the faces that are refused for a spoiled triangle, the one with the widest is named. In a recut face,
@@ -70,6 +64,4 @@
 - Faces of one material that have different attributes go in separate parts.
 - Within a group, triangles keep the model's order. Where a group is divided, a corner that two parts
   use is stored in both.
-- Only `print`'s positions ever get 64-bit digits. Normals, texture coordinates and `bounds` never do.
-- A repeated `--concave` is the same as one. Any other option is refused even if both values are the same.
 - `bounds` and `print` refuse any file that `validate` does.
